@@ -1,0 +1,72 @@
+// Where one yak's hooves are, and where its legs let it put them. Places are plank numbers, which
+// rise in the direction that the caravan walks.
+
+// The legs are listed in the order that a walking yak moves them.
+pub table Leg | is_fore: Bool | is_near: Bool {
+  near_hind   | false         | true
+  near_fore   | true          | true
+  far_hind    | false         | false
+  far_fore    | true          | false
+}
+
+// How many planks a hoof can move in one step.
+pub type Reach = Int where 2 <= it <= 4
+
+// Only one leg can be raised. Its plank is the one that it's heading for.
+pub type Stance { pub readonly reach: Reach, planks: [Int; 4], pub readonly raised: Leg? = none }
+  // One body can stand over all four hooves.
+  claim every a: Leg {
+    every b: Leg { @rump_for(a) - @rump_for(b) <= @reach }
+  }
+
+// A yak that stands square, with its hind hooves on the plank `rump`.
+pub fn Stance.new(reach: Reach, rump: Int) -> Stance {
+  shoulder = rump + reach + 1
+  Stance { reach, planks: [rump, shoulder, rump, shoulder] }
+}
+
+pub fn Stance.plank(self, leg: Leg) -> Int { @planks[Int(leg)] }
+
+pub fn Stance.is_down(self, leg: Leg) -> Bool { @raised != leg }
+
+pub fn Stance.stands_on(self, plank: Int) -> Bool {
+  claim result == any leg: Leg { @raised != leg and @plank(leg) == plank }
+
+  Leg.all.any(leg => @is_down(leg) and @plank(leg) == plank)
+}
+
+// How many planks lie from the hips to the shoulders.
+pub fn Stance.length(self) -> Int { @reach + 1 }
+
+pub fn Stance.front(self) -> Int { max(@plank(:near_fore), @plank(:far_fore)) }
+
+pub fn Stance.back(self) -> Int { min(@plank(:near_hind), @plank(:far_hind)) }
+
+// Where the rump would be if this leg stood straight.
+pub fn Stance.rump_for(self, leg: Leg) -> Int {
+  if leg.is_fore { @plank(leg) - @length() } else { @plank(leg) }
+}
+
+// Whether a leg can go to a plank while the other three stay down where they are.
+pub fn Stance.can_reach(self, leg: Leg, plank: Int) -> Bool {
+  distance = plank - @plank(leg)
+  rump = @rump_for(leg) + distance
+  distance.abs() <= @reach and Leg.all.all(other => {
+    other == leg or (@is_down(other) and (rump - @rump_for(other)).abs() <= @reach)
+  })
+}
+
+pub fn Stance.raise(edit self, leg: Leg, toward: Int) {
+  proved require @can_reach(leg, toward)
+
+  @planks[Int(leg)] = toward
+  @raised = leg
+}
+
+pub fn Stance.put_down(edit self) { @raised = none }
+
+// A yak never treads on its own heels.
+pub proof fn legs_never_cross(stance: Stance, fore: Leg, hind: Leg) {
+  require fore.is_fore and not hind.is_fore
+  claim stance.plank(hind) < stance.plank(fore)
+}
