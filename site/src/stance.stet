@@ -49,9 +49,10 @@ pub fn Stance.rump_for(self, leg: Leg) -> Int {
 
 // Whether a leg can go to a plank while the other three stay down where they are.
 pub fn Stance.can_reach(self, leg: Leg, plank: Int) -> Bool {
-  distance = plank - @plank(leg)
-  rump = @rump_for(leg) + distance
-  distance.abs() <= @reach and Leg.all.all(other => {
+  here = @plank(leg)
+  if plank < here - @reach or plank > here + @reach { return false }
+  rump = @rump_for(leg) + (plank - here)
+  Leg.all.all(other => {
     other == leg or (@is_down(other) and (rump - @rump_for(other)).abs() <= @reach)
   })
 }

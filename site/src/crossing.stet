@@ -1,0 +1,163 @@
+// The rules of the bridge: which planks are in, and whose hooves are on them. Nothing else can move
+// a hoof or a plank.
+import ./stance { Leg, Reach, Stance }
+import ./steadiness { Shake }
+
+// The bridge has the planks 0..span. All other numbers are the boardwalks, which are nailed down.
+pub const span = 64
+
+// The least distance between two yaks' hooves, which leaves room for a head and a tail.
+pub const clearance = 6
+
+pub type Refusal = nailed_down | already_out | under_hoof(yak: Int)
+pub type Heading = forward | backward | either
+
+// What a yak wants of a step. `stride` is the length that it likes, and is negative going backward.
+// `tolerance` is the most shake that it will step onto.
+pub data Intent { heading: Heading, stride: Int, tolerance: Int }
+
+pub type Crossing { gaps: Set<Int>, pub readonly yaks: List<Stance> }
+  // A hoof that's down has a plank under it.
+  claim every yak in @yaks {
+    every leg: Leg {
+      if yak.is_down(leg) { not @gaps.has(yak.plank(leg)) }
+    }
+  }
+  claim every gap in @gaps { 0 <= gap < span }
+  // No yak walks into another.
+  claim every i in 0..@yaks.size {
+    every j in 0..@yaks.size { i == j or are_apart(@yaks[i], @yaks[j]) }
+  }
+
+spec fn are_apart(a: Stance, b: Stance) -> Bool {
+  a.front() + clearance <= b.back() or b.front() + clearance <= a.back()
+}
+
+pub proof fn three_hooves_are_on_planks(crossing: Crossing) {
+  claim every yak in crossing.yaks {
+    Leg.all.count(leg => yak.is_down(leg) and crossing.has_plank(yak.plank(leg))) >= 3
+  }
+}
+
+pub fn Crossing.new() -> Crossing { Crossing { gaps: Set(), yaks: [] } }
+
+pub fn Crossing.has_plank(self, plank: Int) -> Bool { not @gaps.has(plank) }
+
+pub fn Crossing.planks_out(self) -> Int { @gaps.size }
+
+pub fn Crossing.lift_out(edit self, plank: Int) {
+  spec is_trodden = any yak in old @yaks { yak.stands_on(plank) }
+  claim succeeds == (0 <= plank < span and old @has_plank(plank) and not is_trodden)
+  claim if fails { identical(self, old self) } else { not @has_plank(plank) }
+  claim every other: Int { other == plank or @has_plank(other) == old @has_plank(other) }
+  claim @yaks == old @yaks
+
+  if not (0 <= plank < span) { fail Refusal.nailed_down }
+  if @gaps.has(plank) { fail Refusal.already_out }
+  if @yaks.find_where(yak => yak.stands_on(plank)) is some(yak) { fail Refusal.under_hoof(yak) }
+  @gaps.add(plank)
+}
+
+pub fn Crossing.put_back(edit self, plank: Int) { _ = @gaps.swap_remove(plank) }
+
+pub fn Crossing.mend(edit self) { @gaps = Set() }
+
+// A plank is within reach if it's there, the leg gets to it, and it isn't crowding another yak.
+pub fn Crossing.is_within_reach(self, yak: Int, leg: Leg, heading: Heading, plank: Int) -> Bool {
+  stance = @yaks[yak]
+  is_on_the_way = match heading {
+    :forward => plank > stance.plank(leg)
+    :backward => plank < stance.plank(leg)
+    :either => true
+  }
+
+  is_on_the_way and @has_plank(plank) and stance.can_reach(leg, plank) and @has_room(yak, plank)
+}
+
+fn Crossing.has_room(self, yak: Int, plank: Int) -> Bool {
+  for i, other in @yaks {
+    if i != yak and other.back() - clearance < plank < other.front() + clearance { return false }
+  }
+
+  true
+}
+
+pub fn Crossing.planks_within_reach(self, yak: Int, leg: Leg, heading: Heading) -> List<Int> {
+  claim every plank: Int {
+    result.has(plank) == @is_within_reach(yak, leg, heading, plank)
+  }
+
+  (here, reach) = (@yaks[yak].plank(leg), @yaks[yak].reach)
+  var found = List<Int>()
+  for plank in (here - reach)..=(here + reach) {
+    if @is_within_reach(yak, leg, heading, plank) { found.push(plank) }
+  }
+
+  found
+}
+
+// Raises a leg toward the steadiest plank within its reach, and returns that plank. If there's none
+// that the yak will tolerate, it stays just as it is.
+pub fn Crossing.step(edit self, yak: Int, leg: Leg, intent: Intent, shake: Shake) -> Int? {
+  claim match result {
+    some(chosen) => {
+      (old self).is_within_reach(yak, leg, intent.heading, chosen)
+        and shake.at(chosen) <= intent.tolerance
+        and @yaks[yak].raised == leg
+        and @yaks[yak].plank(leg) == chosen
+    }
+    none => identical(self, old self)
+  }
+
+  claim every plank: Int {
+    if (old self).is_within_reach(yak, leg, intent.heading, plank) {
+      match result {
+        some(chosen) => shake.at(chosen) <= shake.at(plank)
+        none => shake.at(plank) > intent.tolerance
+      }
+    }
+  }
+
+  favorite = @yaks[yak].plank(leg) + intent.stride
+  chosen = try shake.steadiest(@planks_within_reach(yak, leg, intent.heading), favorite)
+  if shake.at(chosen) > intent.tolerance { return none }
+  @yaks[yak].raise(leg, chosen)
+  chosen
+}
+
+// Puts a raised hoof down. It returns false if its plank was lifted out while it was in the air.
+pub fn Crossing.land(edit self, yak: Int) -> Bool {
+  claim result == (@yaks[yak].raised is none)
+  claim every leg: Leg { @yaks[yak].plank(leg) == old @yaks[yak].plank(leg) }
+
+  leg = @yaks[yak].raised else return true
+  if not @has_plank(@yaks[yak].plank(leg)) { return false }
+  @yaks[yak].put_down()
+  true
+}
+
+// Whatever is lifted out, a raised hoof can still come down beside the other one of its pair.
+pub proof fn no_hoof_is_stranded(crossing: Crossing, yak: Int, leg: Leg, other: Leg) {
+  require 0 <= yak < crossing.yaks.size and crossing.yaks[yak].raised == leg
+  require other != leg and other.is_fore == leg.is_fore
+  claim crossing.is_within_reach(yak, leg, :either, crossing.yaks[yak].plank(other))
+}
+
+// Adds a yak on the near bank, behind all the others, and at least `distance` from the bridge.
+pub fn Crossing.join(edit self, reach: Reach, distance: Size) {
+  @yaks.push(@last_in_line(reach, distance))
+}
+
+// Brings a yak that has crossed round to the back of the line.
+pub fn Crossing.rejoin(edit self, yak: Int, distance: Size) {
+  @yaks[yak] = @last_in_line(@yaks[yak].reach, distance)
+}
+
+fn Crossing.last_in_line(self, reach: Reach, distance: Size) -> Stance {
+  claim every leg: Leg { result.plank(leg) < 0 }
+  claim every other in @yaks { result.front() + clearance <= other.back() }
+
+  var front = -1 - distance
+  for other in @yaks { front = min(front, other.back() - clearance) }
+  Stance(reach, front - reach - 1)
+}
