@@ -1,0 +1,160 @@
+// How the deck moves. It's a taut string with a bead for each plank, and each bead also hangs by a
+// spring from the cable above. The ropes run on under a missing plank, so waves cross a gap.
+import math { pi }
+import ./crossing { span }
+import ./geometry { Point, approach, mix }
+import ./steadiness { Shake }
+
+pub const plank_width = 20.0
+pub const longest_pull = 120.0
+
+// These were tuned by eye. A wave crosses the bridge in about three seconds.
+const tension = 520.0
+const hanger_stiffness = 8.0
+const drag = 0.62
+const viscosity = 3.0
+const grip_stiffness = 420.0
+const grip_drag = 32.0
+const hand_width = 2.2
+const taut_sag = 46.0
+const slack_sag = 84.0
+const wind_force = 210.0
+
+// A plank that moves this many units a second has one more point of shake.
+const speed_per_point = 12.0
+
+// Each cable runs from a tower to the middle, and holds up that half of the deck.
+pub table Cable | label: Str {
+  left          | "Left cable"
+  right         | "Right cable"
+}
+
+pub type Percent = Int where 0 <= it <= 100
+
+// A hand that holds the deck at a plank, and is pulling it to the height `y`.
+pub data Grip { plank: Int, y: F64 }
+
+// `tremor` is the recent peak of the speed, so that a plank isn't thought still at the top of a
+// swing.
+type Bead { y: F64, speed: F64 = 0.0, tremor: F64 = 0.0, load: F64 = 0.0 }
+
+pub type Deck {
+  beads: List<Bead>,
+  slacks: [Percent; 2] = [0, 0],
+  pub readonly grip: Grip? = none,
+  pub readonly time: F64 = 0.0,
+}
+
+pub fn Deck.new() -> Deck {
+  Deck { beads: List.filled_by(span, plank => Bead { y: taut_y(plank) }) }
+}
+
+pub fn plank_x(plank: Int) -> F64 { (F64(plank) + 0.5) * plank_width }
+
+pub fn plank_at(x: F64) -> Int { (x / plank_width).floor().to_int_clamped() }
+
+// How far along the bridge a plank is, from 0 at one anchor to 1 at the other.
+fn part_of_span(plank: Int) -> F64 { F64(plank + 1) / F64(span + 1) }
+
+fn taut_y(plank: Int) -> F64 {
+  part = part_of_span(plank)
+  4.0 * taut_sag * part * (1.0 - part)
+}
+
+fn bell_curve(distance: F64, width: F64) -> F64 { (-(distance / width).powi(2)).exp() }
+
+// The banks are at the height 0.
+pub fn Deck.y(self, plank: Int) -> F64 { @beads.get(plank)?.y else 0.0 }
+
+pub fn Deck.point(self, plank: Int) -> Point { Point(plank_x(plank), @y(plank)) }
+
+pub fn Deck.y_at(self, x: F64) -> F64 {
+  before = plank_at(x - plank_width / 2.0)
+  mix(@y(before), @y(before + 1), (x - plank_x(before)) / plank_width)
+}
+
+pub fn Deck.slope(self, plank: Int) -> F64 { (@y(plank + 1) - @y(plank - 1)) / (2.0 * plank_width) }
+
+pub fn Deck.slack(self, cable: Cable) -> Percent { @slacks[Int(cable)] }
+
+pub fn Deck.slacken(edit self, cable: Cable, slack: Percent) { @slacks[Int(cable)] = slack }
+
+// How loosely a plank hangs, from 0 to 1. It's most in the middle of a slack cable's half.
+pub fn Deck.looseness(self, plank: Int) -> F64 {
+  part = part_of_span(plank)
+  left = F64(@slack(:left)) * (pi * min(part / 0.62, 1.0)).sin().powi(2)
+  right = F64(@slack(:right)) * (pi * min((1.0 - part) / 0.62, 1.0)).sin().powi(2)
+  (left + right) / 100.0
+}
+
+// A plank is unsteady if it's been moving, or if it's steeply tilted.
+pub fn Deck.shake(self) -> Shake {
+  of_planks = List.filled_by(span, plank => {
+    tilt = max(@slope(plank).abs() - 0.5, 0.0) * 20.0
+    (@beads[plank].tremor / speed_per_point + tilt).to_int_clamped(0, 99)
+  })
+
+  Shake { of_planks }
+}
+
+pub fn Deck.hold(edit self, plank: Int, y: F64) {
+  rest = taut_y(plank) + slack_sag * @looseness(plank)
+
+  // Next to an anchor there's less rope to give.
+  give = min(longest_pull, 12.0 * F64(min(plank + 1, span - plank)))
+  @grip = Grip { plank, y: y.clamp(rest - give * 0.7, rest + give * 1.2) }
+}
+
+pub fn Deck.let_go(edit self) { @grip = none }
+
+// Knocks the deck downward around a plank.
+pub fn Deck.thump(edit self, plank: Int, speed: F64) {
+  for i in 0..span { @beads[i].speed += speed * bell_curve(F64(i - plank), 4.5) }
+}
+
+// Puts a weight on the deck for the next `advance`.
+pub fn Deck.press(edit self, x: F64, weight: F64) {
+  nearest = plank_at(x)
+  for plank in max(nearest - 2, 0)..min(nearest + 3, span) {
+    distance = (plank_x(plank) - x).abs() / plank_width
+    @beads[plank].load += weight * max(2.0 - distance, 0.0) / 4.0
+  }
+}
+
+// The springs are stable for steps of up to a sixtieth of a second.
+pub fn Deck.advance(edit self, seconds: F64) {
+  @time += seconds
+  forces =
+    List.filled_by(span, plank => @rope_force(plank) + @cable_force(plank) + @hand_force(plank))
+  for plank, force in forces {
+    edit bead = @beads[plank]
+    bead.speed += (force + bead.load - drag * bead.speed) * seconds
+    bead.y += bead.speed * seconds
+    bead.tremor = max(bead.speed.abs(), approach(bead.tremor, 0.0, 1.0, seconds))
+    bead.load = 0.0
+  }
+}
+
+fn Deck.speed(self, plank: Int) -> F64 { @beads.get(plank)?.speed else 0.0 }
+
+fn Deck.dip(self, plank: Int) -> F64 { @y(plank) - taut_y(plank) }
+
+fn Deck.rope_force(self, plank: Int) -> F64 {
+  bend = @dip(plank - 1) - 2.0 * @dip(plank) + @dip(plank + 1)
+  ripple = @speed(plank - 1) - 2.0 * @speed(plank) + @speed(plank + 1)
+  tension * bend + viscosity * ripple
+}
+
+// A slack cable lets its planks hang lower, and lets the wind up the gorge roll them.
+fn Deck.cable_force(self, plank: Int) -> F64 {
+  looseness = @looseness(plank)
+  gust = 0.72 + 0.28 * (@time * 0.4).sin()
+  wind = wind_force * gust * (@time * 2.6 + F64(plank) * 0.13).sin()
+  hanger_stiffness * (slack_sag * looseness - @dip(plank)) + wind * looseness
+}
+
+fn Deck.hand_force(self, plank: Int) -> F64 {
+  grip = @grip else return 0.0
+  pull = grip_stiffness * (grip.y - @y(grip.plank)) - grip_drag * @speed(plank)
+  pull * bell_curve(F64(plank - grip.plank), hand_width)
+}

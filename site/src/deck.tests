@@ -1,0 +1,57 @@
+fn run(edit deck: Deck, frames: Int, weight_on: Int? = none) {
+  for _ in 0..frames {
+    if weight_on is some(plank) { deck.press(plank_x(plank), 3000.0) }
+    deck.advance(1.0 / 60.0)
+  }
+}
+
+fn deepest_dip(deck: Deck) -> Int? {
+  List.filled_by(span, plank => plank).max_by(plank => deck.dip(plank))
+}
+
+test "an empty bridge hangs still" {
+  var deck = Deck()
+  run(edit deck, 60)
+  expect deck.shake().of_planks.all(shake => shake == 0)
+  expect deck.y(32).is_near(46.0, 0.1) and deck.y(-1) == 0.0 and deck.y(64) == 0.0
+}
+
+test "the dip is under the weight, and moves with it" {
+  var deck = Deck()
+  for plank in [20, 45] {
+    run(edit deck, 900, weight_on: plank)
+    expect deepest_dip(deck) == plank and deck.dip(plank) > 15.0
+  }
+}
+
+test "a thump travels along the deck, and dies away" {
+  var deck = Deck()
+  deck.thump(8, 600.0)
+  run(edit deck, 20)
+  expect deck.shake().at(8) > 10 and deck.shake().at(50) == 0
+  run(edit deck, 110)
+  expect deck.shake().at(50) > 3
+  run(edit deck, 900)
+  expect deck.shake().of_planks.all(shake => shake == 0)
+}
+
+test "a hand pulls the deck only as far as the ropes give" {
+  var deck = Deck()
+  deck.hold(32, 5000.0)
+  run(edit deck, 600)
+  expect 120.0 < deck.dip(32) < 144.0
+  deck.let_go()
+  run(edit deck, 1200)
+  expect deck.dip(32).abs() < 1.0
+}
+
+test "a slack cable lowers and unsettles its own half" {
+  (cable, near, far) = each((Cable.left, 18, 56), (Cable.right, 45, 7))
+  var deck = Deck()
+  deck.slacken(cable, 100)
+  run(edit deck, 1200)
+  expect deck.dip(near) > 20.0 and deck.dip(far) < 5.0
+  expect deck.shake().at(near) > 0 and deck.shake().at(far) == 0
+}
+
+expect [-0.5, 0.0, 19.9, 20.0].map(plank_at) == [-1, 0, 0, 1]
