@@ -57,6 +57,20 @@ pub fn Stance.can_reach(self, leg: Leg, plank: Int) -> Bool {
   })
 }
 
+// The leg that has been left furthest behind. Going forward it's always the next to move, since the
+// other three never hold it back.
+pub fn Stance.trailing_leg(self) -> Leg {
+  claim if @raised is none {
+    every distance in 1..=@reach { @can_reach(result, @plank(result) + distance) }
+  }
+
+  Leg.all.min_by(leg => @rump_for(leg)) else panic("a yak has legs")
+}
+
+pub fn Stance.leading_leg(self) -> Leg {
+  Leg.all.max_by(leg => @rump_for(leg)) else panic("a yak has legs")
+}
+
 pub fn Stance.raise(edit self, leg: Leg, toward: Int) {
   proved require @can_reach(leg, toward)
 

@@ -1,0 +1,181 @@
+// What a yak decides to do. It only ever asks the crossing for a step, so no mood can break a rule.
+import math { pi }
+import ./crossing { Crossing, Intent, clearance }
+import ./geometry { mix }
+import ./herd { Mood, Who }
+import ./stance { Leg, Stance }
+import ./steadiness { Shake }
+
+const planks_a_second = 1.55
+const polite_distance = clearance + 3
+
+// These are in seconds.
+const brace_before_kneeling = 1.2
+const calm_before_walking = 0.7
+const calm_before_rising = 1.2
+const wait_before_backing = 4.0
+const backing_time = 3.2
+const pondering_time = 3.0
+const least_time_in_line = 1.0
+
+// A hoof on its way through the air. `from` and `to` are plank numbers, and `from` can be between
+// two.
+pub type Swing { from: F64, to: F64, duration: F64, progress: F64 = 0.0, first_lift: F64 = 0.0 }
+
+pub fn Swing.place(self) -> F64 { mix(@from, @to, (1.0 - (pi * @progress).cos()) / 2.0) }
+
+// How high the hoof is, where 1 is the top of an ordinary step.
+pub fn Swing.lift(self) -> F64 { (pi * @progress).sin() + @first_lift * (1.0 - @progress) }
+
+// What a yak can see of the one in front.
+pub data Leader { distance: Int, mood: Mood }
+
+pub type Yak {
+  pub readonly who: Who,
+  pub readonly mood: Mood = :walking,
+  pub readonly swing: Swing? = none,
+  // The most shake under any hoof that's down.
+  pub readonly unease: Int = 0,
+  time_in_mood: F64 = 0.0,
+  time_calm: F64 = 0.0,
+}
+
+pub fn Yak.new(who: Who) -> Yak { Yak { who } }
+
+// Its place in the crossing's list.
+pub fn Yak.number(self) -> Int { Int(@who) }
+
+pub fn Yak.advance(
+  edit self,
+  edit crossing: Crossing,
+  shake: Shake,
+  leader: Leader?,
+  seconds: F64,
+) {
+  @unease = shake_underfoot(crossing.yaks[@number()], shake)
+  @time_in_mood += seconds
+  @time_calm = if @is_alarmed() { 0.0 } else { @time_calm + seconds }
+
+  @continue_step(edit crossing, shake, seconds)
+  if @swing is not none { return }
+
+  mood = @reaction(leader) else @gait(crossing)
+  match mood {
+    :walking | :shuffling | :stretching => @go_forward(edit crossing, shake, mood)
+    :backing => @go_backward(edit crossing, shake)
+    :bracing | :kneeling | :waiting | :queueing | :pondering => @become(mood)
+  }
+}
+
+fn shake_underfoot(stance: Stance, shake: Shake) -> Int {
+  var most = 0
+  for leg in Leg.all {
+    if stance.is_down(leg) { most = max(most, shake.at(stance.plank(leg))) }
+  }
+
+  most
+}
+
+fn Yak.is_alarmed(self) -> Bool { @unease > @who.tolerance }
+
+fn Yak.become(edit self, mood: Mood) {
+  if mood != @mood { @time_in_mood = 0.0 }
+  @mood = mood
+}
+
+// What the yak would do instead of walking on, if anything.
+fn Yak.reaction(self, leader: Leader?) -> Mood? {
+  @reaction_to_shake() else @retreat() else @reaction_to(try leader)
+}
+
+fn Yak.reaction_to_shake(self) -> Mood? {
+  match @mood {
+    :kneeling if @time_calm < calm_before_rising => :kneeling
+    :kneeling => :bracing
+    :bracing if @unease > 2 * @who.tolerance and @time_in_mood > brace_before_kneeling => :kneeling
+    :bracing if min(@time_calm, @time_in_mood) < calm_before_walking => :bracing
+    else => if @is_alarmed() { :bracing } else { none }
+  }
+}
+
+// A yak that has waited in vain backs up, thinks it over, and then tries again.
+fn Yak.retreat(self) -> Mood? {
+  match @mood {
+    :waiting if @time_in_mood > wait_before_backing => :backing
+    :backing if @time_in_mood < backing_time => :backing
+    :backing => :pondering
+    :pondering if @time_in_mood < pondering_time => :pondering
+    else => none
+  }
+}
+
+fn Yak.reaction_to(self, leader: Leader) -> Mood? {
+  if leader.distance < polite_distance {
+    return if leader.mood == :backing { :backing } else { :queueing }
+  }
+
+  if @mood == :queueing and @time_in_mood < least_time_in_line { :queueing } else { none }
+}
+
+fn Yak.gait(self, crossing: Crossing) -> Mood {
+  stance = crossing.yaks[@number()]
+  for plank in stance.back()..=(stance.front() + 1) {
+    if not crossing.has_plank(plank) { return :stretching }
+  }
+
+  if 2 * @unease > @who.tolerance { :shuffling } else { :walking }
+}
+
+fn Yak.go_forward(edit self, edit crossing: Crossing, shake: Shake, gait: Mood) {
+  (stride, slowness) = match gait {
+    :shuffling => (1, 1.0)
+    :stretching => (Int(@who.reach), 1.5)
+    else => (@who.stride, 1.0)
+  }
+
+  leg = crossing.yaks[@number()].trailing_leg()
+  intent = Intent { heading: :forward, stride, tolerance: @who.tolerance }
+  @begin_step(edit crossing, shake, leg, intent, slowness)
+  @become(if @swing is none { :waiting } else { gait })
+}
+
+fn Yak.go_backward(edit self, edit crossing: Crossing, shake: Shake) {
+  leg = crossing.yaks[@number()].leading_leg()
+  intent = Intent { heading: :backward, stride: -@who.stride, tolerance: @who.tolerance }
+  @begin_step(edit crossing, shake, leg, intent, 1.2)
+  @become(:backing)
+}
+
+fn Yak.begin_step(
+  edit self,
+  edit crossing: Crossing,
+  shake: Shake,
+  leg: Leg,
+  intent: Intent,
+  slowness: F64,
+) {
+  from = @swing?.place() else F64(crossing.yaks[@number()].plank(leg))
+  plank = crossing.step(@number(), leg, intent, shake) else return
+  to = F64(plank)
+
+  // An easy step takes just long enough that the whole caravan keeps one pace.
+  duration = slowness * mix((to - from).abs(), F64(@who.stride), 0.5) / (4.0 * planks_a_second)
+  @swing = Swing { from, to, duration, first_lift: @swing?.lift() else 0.0 }
+}
+
+fn Yak.continue_step(edit self, edit crossing: Crossing, shake: Shake, seconds: F64) {
+  leg = crossing.yaks[@number()].raised else return
+
+  // If its plank has been snatched away, the hoof has to come down somewhere, however shaky.
+  if not crossing.has_plank(crossing.yaks[@number()].plank(leg)) {
+    anywhere = Intent { heading: :either, stride: 0, tolerance: Int.max_value() }
+    @begin_step(edit crossing, shake, leg, anywhere, 2.0)
+  }
+
+  if edit @swing is some(swing) {
+    swing.progress = min(swing.progress + seconds / swing.duration, 1.0)
+    if swing.progress < 1.0 { return }
+  }
+
+  if crossing.land(@number()) { @swing = none }
+}
