@@ -1,6 +1,7 @@
 // What a yak decides to do. It only ever asks the crossing for a step, so no mood can break a rule.
 import math { pi }
 import ./crossing { Crossing, Intent, clearance }
+import ./deck { plank_width, plank_x }
 import ./geometry { mix }
 import ./herd { Mood, Who }
 import ./stance { Leg, Stance }
@@ -18,11 +19,10 @@ const backing_time = 3.2
 const pondering_time = 3.0
 const least_time_in_line = 1.0
 
-// A hoof on its way through the air. `from` and `to` are plank numbers, and `from` can be between
-// two.
+// A hoof on its way through the air, from one x to another.
 pub type Swing { from: F64, to: F64, duration: F64, progress: F64 = 0.0, first_lift: F64 = 0.0 }
 
-pub fn Swing.place(self) -> F64 { mix(@from, @to, (1.0 - (pi * @progress).cos()) / 2.0) }
+fn Swing.x(self) -> F64 { mix(@from, @to, (1.0 - (pi * @progress).cos()) / 2.0) }
 
 // How high the hoof is, where 1 is the top of an ordinary step.
 pub fn Swing.lift(self) -> F64 { (pi * @progress).sin() + @first_lift * (1.0 - @progress) }
@@ -43,7 +43,15 @@ pub type Yak {
 pub fn Yak.new(who: Who) -> Yak { Yak { who } }
 
 // Its place in the crossing's list.
-pub fn Yak.number(self) -> Int { Int(@who) }
+fn Yak.number(self) -> Int { Int(@who) }
+
+pub fn Yak.hoof_x(self, stance: Stance, leg: Leg) -> F64 {
+  if stance.raised == leg and @swing is some(swing) {
+    swing.x()
+  } else {
+    plank_x(stance.plank(leg))
+  }
+}
 
 pub fn Yak.advance(
   edit self,
@@ -154,12 +162,13 @@ fn Yak.begin_step(
   intent: Intent,
   slowness: F64,
 ) {
-  from = @swing?.place() else F64(crossing.yaks[@number()].plank(leg))
+  from = @hoof_x(crossing.yaks[@number()], leg)
   plank = crossing.step(@number(), leg, intent, shake) else return
-  to = F64(plank)
+  to = plank_x(plank)
+  planks = (to - from).abs() / plank_width
 
   // An easy step takes just long enough that the whole caravan keeps one pace.
-  duration = slowness * mix((to - from).abs(), F64(@who.stride), 0.5) / (4.0 * planks_a_second)
+  duration = slowness * mix(planks, F64(@who.stride), 0.5) / (4.0 * planks_a_second)
   @swing = Swing { from, to, duration, first_lift: @swing?.lift() else 0.0 }
 }
 

@@ -1,0 +1,79 @@
+// The whole toy as one value: the caravan, and the deck that it weighs on.
+import ./crossing { Crossing, span }
+import ./deck { Deck, plank_x }
+import ./herd { Who }
+import ./stance { Leg, Stance }
+import ./steadiness { Shake }
+import ./yak { Leader, Yak }
+
+const longest_tick = 1.0 / 60.0
+
+// A yak this many planks from the bridge is out of the picture.
+const offstage = 14
+
+// The planks from one yak's nose to the next one's, which spreads them evenly round their circuit.
+const spacing = 19
+
+pub type World {
+  pub deck: Deck,
+  pub readonly crossing: Crossing,
+  pub readonly yaks: List<Yak>,
+  pub readonly shake: Shake = Shake {},
+  laps: Int = 0,
+}
+
+// The caravan starts on the near bank, with its leader about to step onto the bridge.
+pub fn World.new() -> World {
+  var crossing = Crossing()
+  for i, who in Who.all { crossing.join(who.reach, i * spacing) }
+  World { deck: Deck(), crossing, yaks: Who.all.map(who => Yak(who)) }
+}
+
+pub fn World.stance(self, who: Who) -> Stance { @crossing.yaks[Int(who)] }
+
+// How many times a yak has got all four hooves onto the far bank.
+pub fn World.crossings(self) -> Int { @laps + @crossing.yaks.count(yak => yak.back() >= span) }
+
+pub fn World.lift_out(edit self, plank: Int) { @crossing.lift_out(plank) }
+
+pub fn World.put_back(edit self, plank: Int) { @crossing.put_back(plank) }
+
+pub fn World.mend(edit self) { @crossing.mend() }
+
+pub fn World.advance(edit self, seconds: F64) {
+  ticks = (seconds / longest_tick).ceil()
+  for _ in 0..ticks.to_int_clamped() { @tick(seconds / ticks) }
+}
+
+fn World.tick(edit self, seconds: F64) {
+  for who in Who.all {
+    leader = @leader_of(who)
+    @yaks[Int(who)].advance(edit @crossing, @shake, leader, seconds)
+    @bring_round(who)
+    @weigh_down(who)
+  }
+
+  @deck.advance(seconds)
+  @shake = @deck.shake()
+}
+
+fn World.leader_of(self, who: Who) -> Leader? {
+  ahead = @yaks[(Int(who) - 1).floor_mod(@yaks.size)]
+  distance = @stance(ahead.who).back() - @stance(who).front()
+  if distance > 0 { Leader { distance, mood: ahead.mood } } else { none }
+}
+
+fn World.bring_round(edit self, who: Who) {
+  if @stance(who).back() < span + offstage { return }
+  @crossing.rejoin(Int(who), offstage)
+  @yaks[Int(who)] = Yak(who)
+  @laps += 1
+}
+
+// A raised hoof keeps its share of the weight, so that a dip glides along. If the weight jumped at
+// each step, the yaks would frighten themselves.
+fn World.weigh_down(edit self, who: Who) {
+  for leg in Leg.all {
+    @deck.press(@yaks[Int(who)].hoof_x(@stance(who), leg), who.weight / 4.0)
+  }
+}

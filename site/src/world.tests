@@ -1,0 +1,87 @@
+import ./deck { Cable, Percent }
+import ./herd { Mood }
+
+type Plank = Int where 0 <= it < 64
+
+type Mischief =
+  | lift(Plank)
+  | lift_three(Plank)
+  | snatch(Who)
+  | lay(Plank)
+  | pull(Plank, i16)
+  | let_go
+  | thump(Plank)
+  | slacken(Cable, Percent)
+
+fn under_way() -> World {
+  var world = World()
+  world.advance(36.0)
+  world
+}
+
+const started = under_way()
+
+fn try_to_lift(edit world: World, plank: Int) {
+  world.lift_out(plank) catch _ {}
+}
+
+fn commit(edit world: World, mischief: Mischief) {
+  match mischief {
+    :lift(plank) => try_to_lift(edit world, plank)
+    :lift_three(first) => for plank in first..(first + 3) { try_to_lift(edit world, plank) }
+    :snatch(who) => for leg in Leg.all { try_to_lift(edit world, world.stance(who).plank(leg)) }
+    :lay(plank) => world.put_back(plank)
+    :pull(plank, y) => world.deck.hold(plank, F64(y))
+    :let_go => world.deck.let_go()
+    :thump(plank) => world.deck.thump(plank, 600.0)
+    :slacken(cable, slack) => world.deck.slacken(cable, slack)
+  }
+}
+
+test "left alone, the caravan keeps crossing, and nobody is frightened" {
+  var world = World()
+  for _ in 0..700 {
+    world.advance(0.2)
+    expect world.yaks.all(yak => yak.mood is :walking | :queueing)
+  }
+
+  // At 1.55 planks a second, the leader's 69 take 45 seconds, and one follows every 12 or 13.
+  expect world.crossings() == 8
+}
+
+test "a gap of two planks stops the calf, and the rest line up behind" {
+  var world = World()
+  for plank in 40..42 { world.lift_out(plank) }
+  world.advance(120.0)
+  expect world.crossings() == 1 and world.stance(:momo).front() < 40
+  world.mend()
+  world.advance(75.0)
+  expect world.crossings() >= 6
+}
+
+test "after any mischief, a mended bridge gets every yak walking again" (
+  mischiefs: [Mischief; 12],
+) {
+  set_time_limit(120s)
+  var world = copy started
+  for mischief in mischiefs {
+    commit(edit world, mischief)
+    world.advance(0.7)
+    for plank in 0..span { expect -200.0 < world.deck.y(plank) < 380.0 }
+  }
+
+  world.mend()
+  world.deck.let_go()
+  for cable in Cable.all { world.deck.slacken(cable, 0) }
+  var stalled = Set.of(Who.all)
+  for _ in 0..60 {
+    world.advance(0.5)
+    for yak in world.yaks {
+      if yak.mood == :walking { _ = stalled.swap_remove(yak.who) }
+    }
+
+    if stalled.is_empty() { break }
+  }
+
+  expect stalled.is_empty()
+}
