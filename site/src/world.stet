@@ -1,4 +1,6 @@
 // The whole toy as one value: the caravan, and the deck that it weighs on.
+import ./body { Body }
+import ./pose { Pose }
 import ./crossing { Crossing, span }
 import ./deck { Deck, plank_x }
 import ./herd { Who }
@@ -19,6 +21,7 @@ pub type World {
   pub readonly crossing: Crossing,
   pub readonly yaks: List<Yak>,
   pub readonly shake: Shake = Shake {},
+  bodies: List<Body>,
   laps: Int = 0,
 }
 
@@ -26,10 +29,19 @@ pub type World {
 pub fn World.new() -> World {
   var crossing = Crossing()
   for i, who in Who.all { crossing.join(who.reach, i * spacing) }
-  World { deck: Deck(), crossing, yaks: Who.all.map(who => Yak(who)) }
+  deck = Deck()
+  yaks = Who.all.map(who => Yak(who))
+  bodies = yaks.map(yak => Body(yak, crossing.yaks[Int(yak.who)], deck))
+  World { deck, crossing, yaks, bodies }
 }
 
 pub fn World.stance(self, who: Who) -> Stance { @crossing.yaks[Int(who)] }
+
+pub fn World.yak(self, who: Who) -> read Yak { @yaks[Int(who)] }
+
+pub fn World.pose(self, who: Who) -> Pose {
+  Pose(@bodies[Int(who)], @yak(who), @stance(who), @deck)
+}
 
 // How many times a yak has got all four hooves onto the far bank.
 pub fn World.crossings(self) -> Int { @laps + @crossing.yaks.count(yak => yak.back() >= span) }
@@ -51,6 +63,7 @@ fn World.tick(edit self, seconds: F64) {
     @yaks[Int(who)].advance(edit @crossing, @shake, leader, seconds)
     @bring_round(who)
     @weigh_down(who)
+    @bodies[Int(who)].advance(@yaks[Int(who)], @crossing.yaks[Int(who)], @deck, seconds)
   }
 
   @deck.advance(seconds)
@@ -67,6 +80,7 @@ fn World.bring_round(edit self, who: Who) {
   if @stance(who).back() < span + offstage { return }
   @crossing.rejoin(Int(who), offstage)
   @yaks[Int(who)] = Yak(who)
+  @bodies[Int(who)] = Body(@yak(who), @stance(who), @deck)
   @laps += 1
 }
 
@@ -74,6 +88,6 @@ fn World.bring_round(edit self, who: Who) {
 // each step, the yaks would frighten themselves.
 fn World.weigh_down(edit self, who: Who) {
   for leg in Leg.all {
-    @deck.press(@yaks[Int(who)].hoof_x(@stance(who), leg), who.weight / 4.0)
+    @deck.press(@yak(who).hoof_x(@stance(who), leg), who.weight / 4.0)
   }
 }

@@ -38,6 +38,30 @@ fn commit(edit world: World, mischief: Mischief) {
   }
 }
 
+// Each hoof that's down is drawn on its own plank, at the end of a leg of about the right length.
+fn check_pose(world: World, who: Who) {
+  pose = world.pose(who)
+  expect pose.limbs.count(limb => limb.is_down) >= 3
+  for limb in pose.limbs {
+    expect limb.hip.distance(limb.hoof) < 75.0 * pose.scale
+    if not limb.is_down { continue }
+    plank = world.stance(who).plank(limb.leg)
+    expect world.crossing.has_plank(plank) and limb.hoof.distance(world.deck.point(plank)) < 4.5
+  }
+}
+
+test "a load rocks as its yak walks, and swings wider when the deck is thumped" {
+  var world = copy started, sways = List<F64>()
+  for frame in 0..120 {
+    if frame == 60 { world.deck.thump(world.stance(:norbu).front(), 600.0) }
+    world.advance(0.05)
+    sways.push(world.pose(:norbu).sway.abs())
+  }
+
+  expect 5.0 < (sways[..60].max() else 0.0) < 22.0
+  expect (sways[60..].max() else 0.0) > 30.0
+}
+
 test "left alone, the caravan keeps crossing, and nobody is frightened" {
   var world = World()
   for _ in 0..700 {
@@ -67,6 +91,7 @@ test "after any mischief, a mended bridge gets every yak walking again" (
   for mischief in mischiefs {
     commit(edit world, mischief)
     world.advance(0.7)
+    for who in Who.all { check_pose(world, who) }
     for plank in 0..span { expect -200.0 < world.deck.y(plank) < 380.0 }
   }
 
