@@ -28,3 +28,12 @@ main {
   pointer-events: none;
 }
 .scene h1 { margin: 0; font-size: clamp(1.4rem, 2.5vw, 2.4rem); line-height: 1.15; }
+.scene header p { margin: 0.2rem 0 0; }
+
+.panel { display: grid; gap: 0.75rem; padding: 0.8rem 1.5rem 1rem; }
+
+.coat-pema { --fur: #7b4f35; --mane: #5a3725; --face: #94654a; --blanket: #c93d30; }
+.coat-momo { --fur: #cb9254; --mane: #a56c38; --face: #dfae74; --blanket: #22867a; }
+.coat-norbu { --fur: #433b40; --mane: #2c262b; --face: #6a6066; --blanket: #d9861c; }
+.coat-dolma { --fur: #efe3cf; --mane: #b9a487; --face: #d9c7aa; --blanket: #3564b3; }
+.coat-tashi { --fur: #7c7879; --mane: #555154; --face: #a9a3a0; --blanket: #94397c; }

@@ -1,3 +1,4 @@
+import ./controls { Controls }
 import ./stage { Stage }
 
 view Page() {
@@ -5,8 +6,12 @@ view Page() {
     <div class="scene">
       <header>
         <h1>"Yaks on the Footbridge"</h1>
+        <p>"Drag the bridge and let go."</p>
       </header>
       <Stage/>
+    </div>
+    <div class="panel">
+      <Controls/>
     </div>
   </main>
 }

@@ -1,5 +1,6 @@
 import test_tabs { css, wait }
-import ./reading { open_page, plank_point }
+import ./herd { Who }
+import ./reading { open_page, plank_point, hooves_down }
 
 with test_tabs
 
@@ -10,4 +11,18 @@ test "the page opens on a whole bridge, which dips as the caravan moves along" {
   expect before.x == 1210.0
   wait(5s)
   expect plank_point(tab, 60).y > before.y + 3.0
+}
+
+test "each yak is drawn with three or four hooves on planks" {
+  tab = open_page()
+  for _ in 0..8 {
+    wait(300ms)
+    for who in [Who.pema, :momo, :norbu] {
+      hooves = hooves_down(tab, who)
+      expect hooves.size >= 3 and tab.count(css("#{who.name} .leg")) == 4
+      for hoof in hooves {
+        expect hoof.distance(plank_point(tab, (hoof.x / 20.0).to_int_clamped())) < 5.0
+      }
+    }
+  }
 }

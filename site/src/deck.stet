@@ -20,8 +20,14 @@ const taut_sag = 46.0
 const slack_sag = 84.0
 const wind_force = 210.0
 
-// A plank that moves this many units a second has one more point of shake.
+// These turn a plank's speed, in units a second, into points of shake. The yaks are used to the
+// little that their own tread causes.
+const unnoticed_speed = 14.0
 const speed_per_point = 12.0
+
+// The yaks' own weight mustn't tilt a plank past this, or a queue could frighten itself for good.
+const steepest_easy_slope = 0.65
+const points_per_slope = 20.0
 
 // Each cable runs from a tower to the middle, and holds up that half of the deck.
 pub table Cable | label: Str {
@@ -90,8 +96,9 @@ pub fn Deck.looseness(self, plank: Int) -> F64 {
 // A plank is unsteady if it's been moving, or if it's steeply tilted.
 pub fn Deck.shake(self) -> Shake {
   of_planks = List.filled_by(span, plank => {
-    tilt = max(@slope(plank).abs() - 0.5, 0.0) * 20.0
-    (@beads[plank].tremor / speed_per_point + tilt).to_int_clamped(0, 99)
+    tilt = max(@slope(plank).abs() - steepest_easy_slope, 0.0) * points_per_slope
+    motion = max(@beads[plank].tremor - unnoticed_speed, 0.0) / speed_per_point
+    (motion + tilt).to_int_clamped(0, 99)
   })
 
   Shake { of_planks }
@@ -107,9 +114,13 @@ pub fn Deck.hold(edit self, plank: Int, y: F64) {
 
 pub fn Deck.let_go(edit self) { @grip = none }
 
-// Knocks the deck downward around a plank.
+// Knocks the deck downward around a plank. A knock sets its speed and doesn't add to it, and does
+// less to a deck that's already low, so that a flurry of them can't fling it out of the picture.
 pub fn Deck.thump(edit self, plank: Int, speed: F64) {
-  for i in 0..span { @beads[i].speed += speed * bell_curve(F64(i - plank), 4.5) }
+  room = (1.5 - @dip(plank) / longest_pull).clamp(0.0, 1.0)
+  for i in 0..span {
+    @beads[i].speed = mix(@beads[i].speed, speed * room, bell_curve(F64(i - plank), 4.5))
+  }
 }
 
 // Puts a weight on the deck for the next `advance`.

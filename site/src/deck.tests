@@ -35,6 +35,15 @@ test "a thump travels along the deck, and dies away" {
   expect deck.shake().of_planks.all(shake => shake == 0)
 }
 
+test "a thump on every frame can't drive the deck far down" {
+  var deck = Deck()
+  for _ in 0..300 {
+    deck.thump(32, 600.0)
+    run(edit deck, 1)
+    expect deck.dip(32) < 185.0
+  }
+}
+
 test "a hand pulls the deck only as far as the ropes give" {
   var deck = Deck()
   deck.hold(32, 5000.0)

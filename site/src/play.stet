@@ -1,4 +1,6 @@
 // The page's world, and the clock that runs it.
+import ./camera { whole_bridge }
+import ./deck { Cable, Percent, plank_at }
 import ./world { World }
 
 // The page opens with the caravan well on its way.
@@ -7,7 +9,10 @@ const head_start = 36.0
 // A hidden tab gets no frames, and shouldn't leap ahead when it's shown again.
 const longest_frame = 0.1
 
+const bounce_speed = 620.0
+
 pub var world = under_way()
+pub var camera = whole_bridge
 
 fn under_way() -> World {
   var fresh = World()
@@ -24,3 +29,12 @@ task run_clock {
     @world.advance(seconds)
   }
 }
+
+pub fn hold(plank: Int, y: F64) { @world.deck.hold(plank, y) }
+
+pub fn let_go() { @world.deck.let_go() }
+
+// Thumps the deck in the middle of the picture.
+pub fn bounce() { @world.deck.thump(plank_at(@camera.center.x), bounce_speed) }
+
+pub fn slacken(cable: Cable, slack: Percent) { @world.deck.slacken(cable, slack) }

@@ -1,5 +1,7 @@
 // Helpers that read the picture back.
 import test_tabs { BrowserTab, css, open_tab }
+import ./herd { Who }
+import ./stance { Leg }
 import ./geometry { Point }
 
 // Ten frames a second is the slowest rate at which the world keeps up with the clock.
@@ -20,7 +22,16 @@ pub fn numbers(tab: BrowserTab, selector: Str, attribute: Str) -> List<F64> {
   spaced.split(' ').list().filter_map(word => word.to_float())
 }
 
-pub fn plank_point(tab: BrowserTab, plank: Int) -> Point {
-  found = numbers(tab, "#plank-{plank}", "transform")
+pub fn position(tab: BrowserTab, selector: Str) -> Point {
+  found = numbers(tab, selector, "transform")
   Point(found[0], found[1])
 }
+
+pub fn plank_point(tab: BrowserTab, plank: Int) -> Point { position(tab, "#plank-{plank}") }
+
+pub fn hooves_down(tab: BrowserTab, who: Who) -> List<Point> {
+  legs = Leg.all.map(leg => "#{who.name} .{leg.name}.down .hoof")
+  legs.filter(hoof => tab.count(css(hoof)) == 1).map(hoof => position(tab, hoof))
+}
+
+pub fn point_to(tab: BrowserTab, point: Point) { tab.point_at(css("#stage"), point.x, point.y) }

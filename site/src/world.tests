@@ -19,8 +19,6 @@ fn under_way() -> World {
   world
 }
 
-const started = under_way()
-
 fn try_to_lift(edit world: World, plank: Int) {
   world.lift_out(plank) catch _ {}
 }
@@ -51,11 +49,12 @@ fn check_pose(world: World, who: Who) {
 }
 
 test "a load rocks as its yak walks, and swings wider when the deck is thumped" {
-  var world = copy started, sways = List<F64>()
+  var world = under_way(), sways = List<F64>()
   for frame in 0..120 {
     if frame == 60 { world.deck.thump(world.stance(:norbu).front(), 600.0) }
     world.advance(0.05)
-    sways.push(world.pose(:norbu).sway.abs())
+    pose = world.pose(:norbu)
+    sways.push((pose.pitch + pose.sway).abs())
   }
 
   expect 5.0 < (sways[..60].max() else 0.0) < 22.0
@@ -87,7 +86,7 @@ test "after any mischief, a mended bridge gets every yak walking again" (
   mischiefs: [Mischief; 12],
 ) {
   set_time_limit(120s)
-  var world = copy started
+  var world = under_way()
   for mischief in mischiefs {
     commit(edit world, mischief)
     world.advance(0.7)

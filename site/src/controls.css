@@ -1,0 +1,7 @@
+.controls, .group { display: flex; flex-wrap: wrap; align-items: center; gap: 0.5rem; }
+.controls { justify-content: space-between; gap: 0.75rem 1.5rem; }
+
+.cables { flex: 1 1 19rem; flex-wrap: nowrap; justify-content: center; gap: 1.25rem; }
+.winch { flex: 0 1 13rem; gap: 0; font-size: 0.85rem; }
+.winch span { display: flex; justify-content: space-between; align-items: baseline; }
+.winch input { width: 100%; min-width: 0; }

@@ -1,0 +1,38 @@
+// The buttons and sliders under the picture.
+import icons { Icon }
+import ./deck { Cable }
+import ./play
+
+pub view Controls() {
+  <section class="controls" aria-label="Controls">
+    <div class="group">
+      <button class="primary" on.click={play.bounce()}>
+        <Icon name={icons.activity}/>"Bounce"
+      </button>
+    </div>
+    <div class="group cables">
+      for cable in Cable.all { <Winch cable={cable}/> }
+    </div>
+  </section>
+}
+
+view Winch(cable: Cable) {
+  live slack = play.world.deck.slack(cable)
+
+  <label class="winch">
+    <span>
+      {cable.label} <small>
+        if @slack == 0 { "taut" } else { "{@slack}% slack" }
+      </small>
+    </span>
+    <input
+      type="range"
+      aria-label={cable.label}
+      min="0"
+      max="100"
+      step="5"
+      value={@slack}
+      on.input={play.slacken(cable, value)}
+    />
+  </label>
+}

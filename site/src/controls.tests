@@ -1,0 +1,33 @@
+import test_tabs { css, wait }
+import ./reading { open_page, plank_point }
+
+with test_tabs
+
+test "the yaks stop for a bounce, and walk on when the bridge has settled" {
+  tab = open_page()
+  expect tab.count(css(".yak.walking")) == 5
+  tab.click("Bounce")
+  wait(1s)
+  expect tab.count(css("#momo.bracing")) == 1
+  wait(20s)
+  expect tab.count(css(".yak.walking, .yak.queueing")) == 5
+}
+
+test "each slider slackens its own half of the bridge" {
+  (label, near, far, words) =
+    each(("Left cable", 19, 44, "100% slack, taut"), ("Right cable", 44, 19, "taut, 100% slack"))
+  tab = open_page()
+  tab.type(label, "100")
+  expect tab.texts(css(".winch small")).join(", ") == words
+
+  // The yaks make dips too, so this compares with a bridge that's left alone.
+  untouched = open_page()
+  var near_drop = 0.0, far_drop = 0.0
+  for _ in 0..10 {
+    wait(500ms)
+    near_drop += (plank_point(tab, near).y - plank_point(untouched, near).y) / 10.0
+    far_drop += (plank_point(tab, far).y - plank_point(untouched, far).y) / 10.0
+  }
+
+  expect near_drop > 30.0 and far_drop < 15.0
+}

@@ -1,0 +1,122 @@
+// Draws a yak. In its own frame it faces right, with its hips at (-40, 0) and shoulders at (40, 0).
+import ./geometry { Point }
+import ./herd { Mood, Who }
+import ./loads { HangingLoad, TopLoad }
+import ./pose { Limb, Pose }
+
+pub view Figure(who: Who, mood: Mood, pose: Pose) {
+  <g id={who.name} class="yak coat-{who.name} {mood.name}">
+    for limb in pose.limbs {
+      if not limb.leg.is_near { <JointedLeg limb={limb} scale={pose.scale}/> }
+    }
+    for limb in pose.limbs {
+      if limb.leg.is_near { <JointedLeg limb={limb} scale={pose.scale}/> }
+    }
+    <g
+      class="trunk"
+      transform="translate({pose.center.svg()}) rotate({pose.pitch.to_fixed(1)}) scale({pose.scale})"
+    >
+      <g transform="translate(-54 -30) rotate({(pose.sway * 0.7 + 8.0).to_fixed(1)})">
+        <path class="mane" d="M3-3Q-12-2-15 16Q-21 30-15 44L-11 38-7 48-3 38 1 42Q4 26-3 14Z"/>
+      </g>
+      <Coat/>
+      <g transform="translate(-12 {(-46.0 - pose.hop).to_fixed(1)}) rotate({(pose.sway * -0.3).to_fixed(1)})">
+        <TopLoad who={who} is_flustered={mood is :bracing | :kneeling}/>
+      </g>
+      <g class="load" transform="translate(-12 -42) rotate({pose.sway.to_fixed(1)})">
+        <HangingLoad who={who}/>
+      </g>
+      <g transform="translate(48 -26) rotate({pose.nod.to_fixed(1)})">
+        <g transform="translate(9 24) rotate({(pose.sway * 1.3 - pose.nod).to_fixed(0)})">
+          <Bell/>
+        </g>
+        <Head mood={mood} is_calf={who == :momo}/>
+      </g>
+    </g>
+  </g>
+}
+
+view JointedLeg(limb: Limb, scale: F64) {
+  live ankle = limb.hoof.minus(Point(0.0, 6.0 * scale))
+
+  <g class="leg {limb.leg.name}" class.far={not limb.leg.is_near} class.down={limb.is_down}>
+    <path class="shin" stroke-width={9.0 * scale} d="M{limb.knee.svg()}L{@ankle.svg()}"/>
+    <path class="thigh" stroke-width={15.0 * scale} d="M{limb.hip.svg()}L{limb.knee.svg()}"/>
+    <path
+      class="hoof"
+      transform="translate({limb.hoof.svg()}) scale({scale})"
+      d="M-6 1L-5.5-6H4.5L7.5 1Z"
+    />
+  </g>
+}
+
+view Coat() {
+  <path
+    class="mane"
+    d="M-57-18Q-62 0-57 14L-51 8-47 18-40 10-34 21-27 12-21 23-14 14-7 24 0 14 7 23 13 13 20 22 26 12 33 20 39 10 46 19 51 9 57 15Q64-4 58-22Z"
+  />
+  <path
+    class="fur"
+    d="M-59-12Q-63-44-34-44Q-12-41 2-47Q14-64 32-60Q48-55 58-34Q64-18 59-2L53-7 48 3 42-4 35 6 29-3 21 6 14-2H-22L-29 6-35-3-42 4-47-5-54 1Z"
+  />
+  <path
+    class="tufts"
+    d="M-48-30q-4 8-2 15M-41-22q-2 6-1 11M24-48q-4 8-2 15M33-42q-3 8-1 14M27-22q-2 7 0 13"
+  />
+  <path class="blanket" d="M-35-46Q-14-42 7-53L13-14Q-12-7-37-13Z"/>
+  <path class="trim" d="M-36-18Q-12-12 12-19"/>
+}
+
+view Bell() {
+  <path d="M0-4V6" stroke="#b5352a" stroke-width="3"/>
+  <circle cy="17" r="2.2" fill="#6b4a1c"/>
+  <path d="M-6.5 16Q-5 4 0 4T6.5 16Z" fill="#efb83c"/>
+}
+
+pub view Head(mood: Mood, is_calf: Bool) {
+  <g transform="translate(20 2) rotate(-12) scale({if is_calf { 1.2 } else { 1.0 }})">
+    for side in [-1, 1] {
+      <g transform="scale({side} 1)">
+        if is_calf {
+          <path class="horn" d="M8-19Q14-21 15-28Q20-19 13-13Z"/>
+        } else {
+          <path class="horn" d="M9-20Q29-20 24-44Q42-16 13-11Z"/>
+        }
+        <path class="mane" d="M13-10Q26-12 31-2Q20 2 13-3Z"/>
+        <path class="blanket" d="M27-2L24 9H31Z"/>
+      </g>
+    }
+    <path class="face" d="M-17-8Q-17-21 0-21T17-8L15 16H-11Z"/>
+    <rect class="muzzle" x="-12" y="9" width="29" height="19" rx="9.5"/>
+    <path class="line" d="M-3 15v1.5M9 15v1.5"/>
+    <Expression mood={mood}/>
+    <path
+      class="mane"
+      d="M-19-4Q-21-24-3-25L-1-29 3-25Q21-24 19-4L13-10 9-6 4-11 0-4-4-11-9-6-13-10Z"
+    />
+  </g>
+}
+
+view Expression(mood: Mood) {
+  match mood {
+    :bracing => {
+      <Eyes size={5.2} gaze_x={0.0} gaze_y={0.0}/>
+      <ellipse class="pupil" cx="3" cy="23" rx="2.4" ry="2"/>
+    }
+    :kneeling => <path class="lids" d="M-10 1q4 4 8 0M5 1q4 4 8 0"/>
+    :walking | :queueing => {
+      <Eyes size={3.5} gaze_x={1.0} gaze_y={0.0}/>
+      <path class="line" d="M-1 22q4 3 8 0"/>
+    }
+    :shuffling | :stretching | :waiting => <Eyes size={4.0} gaze_x={1.2} gaze_y={1.4}/>
+    :backing => <Eyes size={4.0} gaze_x={-1.8} gaze_y={0.0}/>
+    :pondering => <Eyes size={4.0} gaze_x={0.8} gaze_y={-1.6}/>
+  }
+}
+
+view Eyes(size: F64, gaze_x: F64, gaze_y: F64) {
+  for x in [-6, 9] {
+    <circle cx={x} cy="1" r={size} fill="#fffdf7"/>
+    <circle class="pupil" cx={F64(x) + gaze_x} cy={1.0 + gaze_y} r="2.2"/>
+  }
+}

@@ -1,0 +1,56 @@
+// What the pointer is doing to the bridge.
+import ./crossing { span }
+import ./deck { plank_at }
+import ./geometry { Point }
+import ./play
+
+// A press becomes a tug once it has moved this many pixels.
+const drag_threshold = 6.0
+
+// `offset` is how far the deck was below the pointer, so that it doesn't jump when it's grabbed.
+type Press { pointer: Int, pixel: Point, offset: F64 }
+
+var press: Press? = none
+
+// Where the pointer is in the scene, while it's tugging.
+pub var tug: Point? = none
+
+fn scene_point(event: PointerEvent) -> Point {
+  play.camera.point_at(Point(event.x, event.y), Point(event.width, event.height))
+}
+
+pub fn go_down(event: PointerEvent) {
+  if event.button != 0 or @press is not none { return }
+  point = scene_point(event)
+  offset = play.world.deck.y_at(point.x) - point.y
+  @press = Press { pointer: event.id, pixel: Point(event.x, event.y), offset }
+}
+
+pub fn move(event: PointerEvent) {
+  held = @press else return
+  if held.pointer != event.id { return }
+  if @tug is none and held.pixel.distance(Point(event.x, event.y)) < drag_threshold { return }
+  point = scene_point(event)
+  @tug = point
+  play.hold(plank_at(point.x).clamp(0, span - 1), point.y + held.offset)
+}
+
+pub fn come_up(event: PointerEvent) { cancel(event) }
+
+pub fn cancel(event: PointerEvent) {
+  if @press?.pointer == event.id { release() }
+}
+
+fn release() {
+  @press = none
+  @tug = none
+  play.let_go()
+}
+
+// A button that's let go in another window is never reported.
+task release_on_blur {
+  loop {
+    await Window.wait_for(["blur"])
+    release()
+  }
+}
