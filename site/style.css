@@ -32,6 +32,8 @@ main {
 
 .panel { display: grid; gap: 0.75rem; padding: 0.8rem 1.5rem 1rem; }
 
+.toasts { --toasts-inset: 4rem 1rem auto auto; }
+
 .coat-pema { --fur: #7b4f35; --mane: #5a3725; --face: #94654a; --blanket: #c93d30; }
 .coat-momo { --fur: #cb9254; --mane: #a56c38; --face: #dfae74; --blanket: #22867a; }
 .coat-norbu { --fur: #433b40; --mane: #2c262b; --face: #6a6066; --blanket: #d9861c; }

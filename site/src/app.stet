@@ -1,3 +1,5 @@
+import widgets/toasts
+import widgets/tooltips
 import ./controls { Controls }
 import ./stage { Stage }
 
@@ -6,12 +8,14 @@ view Page() {
     <div class="scene">
       <header>
         <h1>"Yaks on the Footbridge"</h1>
-        <p>"Drag the bridge and let go."</p>
+        <p>"Drag the bridge and let go. Tap a plank to lift it out."</p>
       </header>
       <Stage/>
     </div>
     <div class="panel">
       <Controls/>
     </div>
+    <toasts.ToastList/>
+    <tooltips.Tooltips/>
   </main>
 }

@@ -14,3 +14,10 @@
 
 .top { fill: var(--wood); }
 .edge { fill: color-mix(in srgb, var(--wood) 55%, #3d2010); }
+
+.out .board { opacity: 0; transform: translateY(-70px) rotate(-50deg); }
+
+@media (prefers-reduced-motion: no-preference) {
+  .board { transition: transform 0.15s ease-in, opacity 0.1s; }
+  .out .board { transition: transform 0.45s ease-out, opacity 0.45s ease-in; }
+}

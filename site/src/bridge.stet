@@ -11,6 +11,7 @@ pub view Bridge(world: World) {
     <Landing slack={world.deck.slack(:right)}/>
   </g>
   <Ropes deck={world.deck}/>
+  <Pile count={world.crossing.planks_out()}/>
   for i in 0..10 {
     <g transform="translate({plank_x(-1 - i)} 0)" class="boardwalk"><Board/></g>
     <g transform="translate({plank_x(span + i)} 0)" class="boardwalk"><Board/></g>
@@ -36,6 +37,21 @@ view Board() {
     <path class="top" d="M-5.5-8H11.5L5.5 8H-11.5Z"/>
     <path class="edge" d="M-11.5 8H5.5L11.5-8V-3L5.5 14H-11.5Z"/>
   </g>
+}
+
+// The planks that are out are stacked on a ledge of the left bank.
+view Pile(count: Int) {
+  <path d="M-150 112H-14L-30 128H-132Z" fill="#5d463e"/>
+  for i in 0..count {
+    <rect
+      class="spare top grain-{i % 3}"
+      x={-140 + i % 3 * 39 + i / 3 % 2 * 4}
+      y={107 - i / 3 * 5}
+      width="36"
+      height="4.5"
+      rx="1"
+    />
+  }
 }
 
 view Ropes(deck: Deck) {

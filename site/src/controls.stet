@@ -9,6 +9,17 @@ pub view Controls() {
       <button class="primary" on.click={play.bounce()}>
         <Icon name={icons.activity}/>"Bounce"
       </button>
+      <button
+        disabled={not play.world.needs_mending()}
+        data-tip="Put every plank back, and tighten both cables"
+        on.click={play.mend()}
+      >
+        <Icon name={icons.hammer}/>"Mend"
+      </button>
+      <button on.click={play.toggle_pause()}>
+        <Icon name={if play.is_paused { icons.play } else { icons.pause }}/>
+        if play.is_paused { "Resume" } else { "Pause" }
+      </button>
     </div>
     <div class="group cables">
       for cable in Cable.all { <Winch cable={cable}/> }

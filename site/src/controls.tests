@@ -1,5 +1,5 @@
 import test_tabs { css, wait }
-import ./reading { open_page, plank_point }
+import ./reading { open_page, plank_point, position }
 
 with test_tabs
 
@@ -30,4 +30,22 @@ test "each slider slackens its own half of the bridge" {
   }
 
   expect near_drop > 30.0 and far_drop < 15.0
+}
+
+test "Mend tightens the cables too" {
+  tab = open_page()
+  tab.type("Right cable", "35")
+  tab.click("Mend")
+  expect tab.value("Right cable") == "0" and tab.is_disabled("Mend")
+}
+
+test "a pause holds everything still, until it's resumed or the bridge is bounced" {
+  tab = open_page()
+  tab.click("Pause")
+  before = position(tab, "#momo .trunk")
+  wait(2s)
+  expect position(tab, "#momo .trunk") == before
+  tab.click(each("Resume", "Bounce"))
+  wait(1s)
+  expect position(tab, "#momo .trunk") != before and tab.is_visible("Pause")
 }

@@ -2,13 +2,17 @@
 import ./crossing { span }
 import ./deck { plank_at }
 import ./geometry { Point }
+import ./marker
 import ./play
 
 // A press becomes a tug once it has moved this many pixels.
 const drag_threshold = 6.0
 
+// A plank is a small and moving target, so this much above or below it counts too.
+const plank_margin = 36.0
+
 // `offset` is how far the deck was below the pointer, so that it doesn't jump when it's grabbed.
-type Press { pointer: Int, pixel: Point, offset: F64 }
+type Press { pointer: Int, pixel: Point, offset: F64, plank: Int? }
 
 var press: Press? = none
 
@@ -19,23 +23,46 @@ fn scene_point(event: PointerEvent) -> Point {
   play.camera.point_at(Point(event.x, event.y), Point(event.width, event.height))
 }
 
+fn plank_near(point: Point) -> Int? {
+  if play.world.deck.y_at(point.x).is_near(point.y, plank_margin) {
+    plank_at(point.x)
+  } else {
+    none
+  }
+}
+
 pub fn go_down(event: PointerEvent) {
   if event.button != 0 or @press is not none { return }
   point = scene_point(event)
   offset = play.world.deck.y_at(point.x) - point.y
-  @press = Press { pointer: event.id, pixel: Point(event.x, event.y), offset }
+  @press = Press {
+    pointer: event.id,
+    pixel: Point(event.x, event.y),
+    offset,
+    plank: plank_near(point),
+  }
 }
 
 pub fn move(event: PointerEvent) {
-  held = @press else return
+  point = scene_point(event)
+  held = @press else {
+    marker.mark(if 0 <= plank_at(point.x) < span { plank_near(point) } else { none })
+    return
+  }
+
   if held.pointer != event.id { return }
   if @tug is none and held.pixel.distance(Point(event.x, event.y)) < drag_threshold { return }
-  point = scene_point(event)
+  marker.mark(none)
   @tug = point
   play.hold(plank_at(point.x).clamp(0, span - 1), point.y + held.offset)
 }
 
-pub fn come_up(event: PointerEvent) { cancel(event) }
+pub fn come_up(event: PointerEvent) {
+  held = @press else return
+  if held.pointer != event.id { return }
+  if @tug is none and held.plank is some(plank) { marker.press(plank) }
+  release()
+}
 
 pub fn cancel(event: PointerEvent) {
   if @press?.pointer == event.id { release() }

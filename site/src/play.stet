@@ -12,6 +12,7 @@ const longest_frame = 0.1
 const bounce_speed = 620.0
 
 pub var world = under_way()
+pub var is_paused = false
 pub var camera = whole_bridge
 
 fn under_way() -> World {
@@ -26,15 +27,33 @@ task run_clock {
     now = await Window.next_frame()
     seconds = min((now - last_frame) / 1000.0, longest_frame)
     last_frame = now
-    @world.advance(seconds)
+    if not @is_paused { @world.advance(seconds) }
   }
 }
 
-pub fn hold(plank: Int, y: F64) { @world.deck.hold(plank, y) }
+pub fn toggle_pause() { @is_paused = not @is_paused }
+
+// Whatever moves the deck also ends a pause, or it would seem to do nothing.
+pub fn hold(plank: Int, y: F64) {
+  @is_paused = false
+  @world.deck.hold(plank, y)
+}
 
 pub fn let_go() { @world.deck.let_go() }
 
 // Thumps the deck in the middle of the picture.
-pub fn bounce() { @world.deck.thump(plank_at(@camera.center.x), bounce_speed) }
+pub fn bounce() {
+  @is_paused = false
+  @world.deck.thump(plank_at(@camera.center.x), bounce_speed)
+}
 
-pub fn slacken(cable: Cable, slack: Percent) { @world.deck.slacken(cable, slack) }
+pub fn slacken(cable: Cable, slack: Percent) {
+  @is_paused = false
+  @world.deck.slacken(cable, slack)
+}
+
+pub fn lift_out(plank: Int) { @world.lift_out(plank) }
+
+pub fn put_back(plank: Int) { @world.put_back(plank) }
+
+pub fn mend() { @world.mend() }

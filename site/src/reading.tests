@@ -35,3 +35,9 @@ pub fn hooves_down(tab: BrowserTab, who: Who) -> List<Point> {
 }
 
 pub fn point_to(tab: BrowserTab, point: Point) { tab.point_at(css("#stage"), point.x, point.y) }
+
+pub fn click_at(tab: BrowserTab, point: Point) {
+  point_to(tab, point)
+  tab.pointer_down()
+  tab.pointer_up()
+}

@@ -2,6 +2,7 @@
 import ./bridge { Bridge }
 import ./figure { Figure }
 import ./hand
+import ./marker { Marker, SpokenMarker }
 import ./play
 import ./scenery { Backdrop }
 
@@ -10,8 +11,15 @@ pub view Stage() {
     id="stage"
     class.tugging={hand.tug is not none}
     viewBox={play.camera.view_box()}
-    role="img"
-    aria-label="The footbridge"
+    class.pointing={marker.marked is not none}
+    role="application"
+    aria-label="The footbridge. The left and right arrows pick a plank, and Enter lifts it out or puts it back."
+    tabindex="0"
+    on.keydown.left.prevent={marker.move_by(-1)}
+    on.keydown.right.prevent={marker.move_by(1)}
+    on.keydown.enter={if not event.repeat { marker.press_marked() }}
+    on.blur={marker.mark(none)}
+    on.pointerleave={marker.mark(none)}
     on.pointerdown={hand.go_down(event)}
     on.pointermove={hand.move(event)}
     on.pointerup={hand.come_up(event)}
@@ -22,8 +30,10 @@ pub view Stage() {
     for yak in play.world.yaks key yak.who {
       <Figure who={yak.who} mood={yak.mood} pose={play.world.pose(yak.who)}/>
     }
+    <Marker/>
     <TugRope/>
   </svg>
+  <SpokenMarker/>
 }
 
 view TugRope() {

@@ -2,7 +2,7 @@
 import ./body { Body }
 import ./pose { Pose }
 import ./crossing { Crossing, span }
-import ./deck { Deck, plank_x }
+import ./deck { Cable, Deck, plank_x }
 import ./herd { Who }
 import ./stance { Leg, Stance }
 import ./steadiness { Shake }
@@ -50,7 +50,14 @@ pub fn World.lift_out(edit self, plank: Int) { @crossing.lift_out(plank) }
 
 pub fn World.put_back(edit self, plank: Int) { @crossing.put_back(plank) }
 
-pub fn World.mend(edit self) { @crossing.mend() }
+pub fn World.needs_mending(self) -> Bool {
+  @crossing.planks_out() > 0 or Cable.all.any(cable => @deck.slack(cable) > 0)
+}
+
+pub fn World.mend(edit self) {
+  @crossing.mend()
+  for cable in Cable.all { @deck.slacken(cable, 0) }
+}
 
 pub fn World.advance(edit self, seconds: F64) {
   ticks = (seconds / longest_tick).ceil()

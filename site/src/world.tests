@@ -1,4 +1,4 @@
-import ./deck { Cable, Percent }
+import ./deck { Percent }
 import ./herd { Mood }
 
 type Plank = Int where 0 <= it < 64
@@ -96,7 +96,6 @@ test "after any mischief, a mended bridge gets every yak walking again" (
 
   world.mend()
   world.deck.let_go()
-  for cable in Cable.all { world.deck.slacken(cable, 0) }
   var stalled = Set.of(Who.all)
   for _ in 0..60 {
     world.advance(0.5)

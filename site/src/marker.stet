@@ -1,0 +1,59 @@
+// The marker that picks out one plank, for the pointer or the keyboard, and lifting that plank.
+import widgets/toasts
+import ./crossing { span }
+import ./deck { plank_at }
+import ./herd { Who }
+import ./play
+import ./world { World }
+
+pub var marked: Int? = none
+
+// What pressing the marked plank would do.
+live offer = @marked.map(plank => describe(play.world, plank)) else ""
+
+fn describe(world: World, plank: Int) -> Text {
+  if not world.crossing.has_plank(plank) { return "Put back" }
+  owner = Who.all.first_where(who => world.stance(who).stands_on(plank)) else return "Lift out"
+  "{owner.title} is on it"
+}
+
+pub fn mark(plank: Int?) { @marked = plank }
+
+// The marker first appears in the middle of the picture.
+pub fn move_by(planks: Int) {
+  next = @marked.map(plank => plank + planks) else plank_at(play.camera.center.x)
+  @marked = next.clamp(0, span - 1)
+}
+
+pub fn press_marked() {
+  if @marked is some(plank) { press(plank) } else { move_by(0) }
+}
+
+pub fn press(plank: Int) {
+  play.lift_out(plank) catch refusal {
+    match refusal {
+      :already_out => play.put_back(plank)
+      :under_hoof(yak) => explain("{Who.all[yak].title} has a hoof on that plank.")
+      :nailed_down => explain("The boardwalk is nailed down.")
+    }
+  }
+}
+
+fn explain(reason: Str) { toasts.show(reason, duration: 3s) }
+
+pub view Marker() {
+  plank = @marked else return
+
+  <g class="marker" transform="translate({play.world.deck.point(plank).svg()})">
+    <path class="outline" d="M-6.5-10H13.5V-3L7 16H-13.5V8Z"/>
+    <path d="M0 23l7 8h-14z"/>
+    <rect x={-12 - 4 * @offer.size} y="30" width={24 + 8 * @offer.size} height="26" rx="13"/>
+    <text y="48">{@offer}</text>
+  </g>
+}
+
+pub view SpokenMarker() {
+  <p class="sr-only" role="status">
+    if @marked is some(plank) { "Plank {plank + 1}: {@offer}" }
+  </p>
+}

@@ -1,0 +1,59 @@
+import test_tabs { css, wait }
+import ./geometry { Point }
+import ./reading { click_at, hooves_down, open_page, plank_point, point_to }
+
+with test_tabs
+
+test "a click lifts a plank onto the pile, and another puts it back" {
+  tab = open_page()
+  point_to(tab, plank_point(tab, 41))
+  expect tab.texts(css(".marker")) == ["Lift out"]
+  click_at(tab, plank_point(tab, 41))
+  expect tab.attribute(css(".plank.out"), "id") == "plank-41" and tab.count(css(".spare")) == 1
+  expect tab.texts(css(".marker")) == ["Put back"]
+  click_at(tab, plank_point(tab, 41))
+  expect tab.count(css(".plank.out, .spare")) == 0
+}
+
+test "a plank with a hoof on it stays, and the page says whose it is" {
+  tab = open_page()
+  tab.click("Pause")
+  for hoof in hooves_down(tab, :momo) { click_at(tab, hoof) }
+  expect tab.count(css(".plank.out")) == 0
+  expect tab.texts(css(".marker")) == ["Momo is on it"]
+  expect tab.is_visible("Momo has a hoof on that plank.")
+}
+
+test "nothing is lifted by a click on the sky or the boardwalk, or by a tug that returns" {
+  tab = open_page()
+  click_at(tab, Point(830.0, -150.0))
+  click_at(tab, Point(1350.0, 0.0))
+  expect tab.is_visible("The boardwalk is nailed down.")
+  start = plank_point(tab, 41)
+  point_to(tab, start)
+  tab.pointer_down()
+  point_to(tab, Point(start.x, -100.0))
+  point_to(tab, start)
+  tab.pointer_up()
+  expect tab.count(css(".plank.out")) == 0
+}
+
+test "a gap made with the keyboard holds a yak up until the bridge is mended" {
+  tab = open_page()
+  expect tab.is_disabled("Mend")
+  tab.focus(css("#stage"))
+  for _ in 0..40 { tab.press("right") }
+  expect tab.is_visible("Plank 64: Lift out")
+  for _ in 0..3 {
+    tab.press("left")
+    tab.press("enter")
+  }
+
+  expect tab.count(css(".plank.out")) == 3
+  wait(7s)
+  expect tab.count(css("#pema.waiting")) == 1
+  expect hooves_down(tab, :pema).all(hoof => hoof.x < 1200.0)
+  tab.click("Mend")
+  wait(3s)
+  expect tab.count(css(".plank.out")) == 0 and hooves_down(tab, :pema).any(hoof => hoof.x > 1200.0)
+}
