@@ -6,6 +6,7 @@
   --font-heading: "Iowan Old Style", "Palatino Linotype", Palatino, Georgia, serif;
   --paper: #faf3e6;
   --ink: #33241d;
+  --gutter: clamp(0.8rem, 2vw, 1.5rem);
 }
 
 body { margin: 0; background: var(--paper); }
@@ -24,13 +25,31 @@ main {
 .scene > header {
   position: absolute;
   z-index: 1;
-  inset: 1rem 1.5rem auto;
+  inset: 1rem var(--gutter) auto;
   pointer-events: none;
 }
 .scene h1 { margin: 0; font-size: clamp(1.4rem, 2.5vw, 2.4rem); line-height: 1.15; }
 .scene header p { margin: 0.2rem 0 0; }
 
-.panel { display: grid; gap: 0.75rem; padding: 0.8rem 1.5rem 1rem; }
+.scene > footer {
+  position: absolute;
+  inset: auto var(--gutter) 0.7rem;
+  display: flex;
+  justify-content: space-between;
+  align-items: end;
+  pointer-events: none;
+}
+.scene footer button { pointer-events: auto; }
+.scene footer p {
+  margin: 0;
+  padding: 0.2rem 0.7rem;
+  border-radius: 1rem;
+  color: var(--paper);
+  background: #33241dcc;
+  font-size: 0.8rem;
+}
+
+.panel { display: grid; gap: 0.75rem; padding: 0.8rem var(--gutter) 1rem; }
 
 .toasts { --toasts-inset: 4rem 1rem auto auto; }
 

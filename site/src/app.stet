@@ -1,6 +1,9 @@
+import icons { Icon }
 import widgets/toasts
 import widgets/tooltips
 import ./controls { Controls }
+import ./play
+import ./roster { Roster }
 import ./stage { Stage }
 
 view Page() {
@@ -11,9 +14,20 @@ view Page() {
         <p>"Drag the bridge and let go. Tap a plank to lift it out."</p>
       </header>
       <Stage/>
+      <footer>
+        <p class="tally">"{play.world.crossings().with_noun("safe crossing", "safe crossings")}"</p>
+        if play.followed is not none {
+          <button class="small" on.click={play.follow(none)}>
+            <Icon name={icons.zoom_out}/>"Whole bridge"
+          </button>
+        } else {
+          <p>"Pick a yak below to look closer"</p>
+        }
+      </footer>
     </div>
     <div class="panel">
       <Controls/>
+      <Roster/>
     </div>
     <toasts.ToastList/>
     <tooltips.Tooltips/>

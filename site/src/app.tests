@@ -1,4 +1,4 @@
-import test_tabs { css, wait }
+import test_tabs { becomes_true, css, wait }
 import ./herd { Who }
 import ./reading { open_page, plank_point, hooves_down }
 
@@ -25,4 +25,12 @@ test "each yak is drawn with three or four hooves on planks" {
       }
     }
   }
+}
+
+test "a crossing is counted once all four hooves are on the far bank" {
+  tab = open_page()
+  expect tab.texts(css(".tally")) == ["0 safe crossings"]
+  expect becomes_true(12s, () => tab.texts(css(".tally")) == ["1 safe crossing"])
+  expect hooves_down(tab, :pema).all(hoof => hoof.x > 1280.0)
+  expect hooves_down(tab, :pema).any(hoof => hoof.x < 1340.0)
 }

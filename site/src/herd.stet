@@ -4,11 +4,11 @@ import ./stance { Reach }
 // `stride` is an easy step, in planks. `tolerance` is the most shake that the yak will walk on.
 pub table Who | title: Str | reach: Reach | stride: Int | tolerance: Int | weight: F64
     | about: Str {
-  pema  | "Pema"  | 3 | 2 | 6  | 4200.0 | "Sensible. Carries the tea."
-  momo  | "Momo"  | 2 | 2 | 4  | 2200.0 | "The calf. Carries marigolds."
-  norbu | "Norbu" | 4 | 3 | 11 | 6600.0 | "Has seen worse. Carries salt."
-  dolma | "Dolma" | 3 | 2 | 2  | 3600.0 | "A worrier. Carries the hen."
-  tashi | "Tashi" | 3 | 2 | 8  | 4600.0 | "A dreamer. Carries the pots."
+  pema  | "Pema"  | 3 | 2 | 6  | 4200.0 | "Sensible, with the tea"
+  momo  | "Momo"  | 2 | 2 | 4  | 2200.0 | "The calf, with marigolds"
+  norbu | "Norbu" | 4 | 3 | 11 | 6600.0 | "Unflappable, with the salt"
+  dolma | "Dolma" | 3 | 2 | 2  | 3600.0 | "A worrier, with the hen"
+  tashi | "Tashi" | 3 | 2 | 8  | 4600.0 | "A dreamer, with the pots"
 }
 
 pub table Mood | label: Str {

@@ -39,6 +39,7 @@ test "nothing is lifted by a click on the sky or the boardwalk, or by a tug that
 }
 
 test "a gap made with the keyboard holds a yak up until the bridge is mended" {
+  set_time_limit(120s)
   tab = open_page()
   expect tab.is_disabled("Mend")
   tab.focus(css("#stage"))

@@ -1,5 +1,6 @@
 // The page's world, and the clock that runs it.
-import ./camera { whole_bridge }
+import ./camera { Camera, close_up, whole_bridge }
+import ./herd { Who }
 import ./deck { Cable, Percent, plank_at }
 import ./world { World }
 
@@ -13,12 +14,20 @@ const bounce_speed = 620.0
 
 pub var world = under_way()
 pub var is_paused = false
-pub var camera = whole_bridge
+
+// On a phone, the whole bridge is too small to play with.
+pub var followed: Who? = if Window.size().0 < 700 { :norbu } else { none }
+pub var camera = framing(@world, @followed)
 
 fn under_way() -> World {
   var fresh = World()
   fresh.advance(head_start)
   fresh
+}
+
+fn framing(scene: World, subject: Who?) -> Camera {
+  who = subject else return whole_bridge
+  close_up(scene.body_x(who), Window.size().0)
 }
 
 task run_clock {
@@ -28,8 +37,11 @@ task run_clock {
     seconds = min((now - last_frame) / 1000.0, longest_frame)
     last_frame = now
     if not @is_paused { @world.advance(seconds) }
+    @camera.glide(framing(@world, @followed), seconds)
   }
 }
+
+pub fn follow(who: Who?) { @followed = who }
 
 pub fn toggle_pause() { @is_paused = not @is_paused }
 

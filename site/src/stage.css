@@ -5,3 +5,6 @@ svg.pointing { cursor: pointer; }
 svg.tugging { cursor: grabbing; }
 
 .tug-rope { fill: #fff7e6; stroke: #b5352a; stroke-width: 4; stroke-linecap: round; }
+
+.bubble { fill: #fffcf5; }
+.bubble text { fill: var(--ink); font: italic 600 16px var(--font-heading); text-anchor: middle; }

@@ -4,6 +4,9 @@ import ./figure { Figure }
 import ./hand
 import ./marker { Marker, SpokenMarker }
 import ./play
+import ./geometry { Point }
+import ./pose { Pose }
+import ./yak { Yak }
 import ./scenery { Backdrop }
 
 pub view Stage() {
@@ -28,12 +31,24 @@ pub view Stage() {
     <Backdrop/>
     <Bridge world={play.world}/>
     for yak in play.world.yaks key yak.who {
-      <Figure who={yak.who} mood={yak.mood} pose={play.world.pose(yak.who)}/>
+      pose = play.world.pose(yak.who)
+      <Figure who={yak.who} mood={yak.mood} pose={pose}/>
+      if yak.mood is not :walking | :queueing { <Bubble yak={yak} pose={pose}/> }
     }
     <Marker/>
     <TugRope/>
   </svg>
   <SpokenMarker/>
+}
+
+view Bubble(yak: Yak, pose: Pose) {
+  live above = pose.center.plus(Point(12.0, -82.0 * pose.scale))
+
+  <g id="bubble-{yak.who.name}" class="bubble" transform="translate({@above.svg()})">
+    <rect x="-48" y="-33" width="96" height="26" rx="13"/>
+    <path d="M4-8H18L15 0Z"/>
+    <text y="-15">{yak.mood.label}</text>
+  </g>
 }
 
 view TugRope() {

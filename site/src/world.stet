@@ -39,6 +39,8 @@ pub fn World.stance(self, who: Who) -> Stance { @crossing.yaks[Int(who)] }
 
 pub fn World.yak(self, who: Who) -> read Yak { @yaks[Int(who)] }
 
+pub fn World.body_x(self, who: Who) -> F64 { @bodies[Int(who)].x }
+
 pub fn World.pose(self, who: Who) -> Pose {
   Pose(@bodies[Int(who)], @yak(who), @stance(who), @deck)
 }

@@ -1,0 +1,42 @@
+import test_tabs { css, open_blank_tab, wait }
+import ./reading { click_at, numbers, open_page, plank_point, position }
+
+with test_tabs
+
+test "a card gives its own yak's reach, tolerance and mood" {
+  tab = open_page()
+  expect tab.texts(css(".yak-card strong")) == ["Pema", "Momo", "Norbu", "Dolma", "Tashi"]
+  expect tab.texts(css("#about-momo .clears, #about-norbu .clears"))
+    == ["Clears a gap of 1 plank", "Clears a gap of 3 planks"]
+  expect numbers(tab, "#about-norbu .limit", "style") == [55.0]
+  expect numbers(tab, "#about-momo .level", "style") == [0.0] and tab.count(css(".bubble")) == 0
+
+  // Momo is right on top of the bounce, and Tashi is still on the bank.
+  tab.click("Bounce")
+  wait(1s)
+  expect tab.texts(css("#about-momo .mood, #about-tashi .mood")) == ["Bracing", "Walking"]
+  expect numbers(tab, "#about-momo .level.over", "style")[0] > 20.0
+  expect numbers(tab, "#about-tashi .level", "style") == [0.0]
+  expect tab.count(css(".yak-card.coat-momo .down")) == 4
+  expect tab.texts(css("#bubble-momo")) == ["Bracing"]
+}
+
+test "pressing a card follows that yak, until the whole bridge is asked for" {
+  tab = open_page()
+  tab.click("Follow Norbu")
+  wait(3s)
+  box = numbers(tab, "#stage", "viewBox")
+  expect box[2] == 900.0 and (box[0] + 450.0).is_near(position(tab, "#norbu .trunk").x, 50.0)
+  tab.click(each("Follow Norbu", "Whole bridge"))
+  wait(3s)
+  expect numbers(tab, "#stage", "viewBox")[2] == 1640.0
+}
+
+test "a phone starts close up, fits its screen, and lifts the plank that's tapped" {
+  tab = open_blank_tab()
+  tab.resize(390, 800)
+  tab.visit("/")
+  expect tab.is_visible("Whole bridge") and not tab.overflows_horizontally(css("html"))
+  click_at(tab, plank_point(tab, 22))
+  expect tab.attribute(css(".plank.out"), "id") == "plank-22"
+}
