@@ -37,6 +37,8 @@ main {
   display: flex;
   justify-content: space-between;
   align-items: end;
+  flex-wrap: wrap;
+  gap: 0.3rem;
   pointer-events: none;
 }
 .scene footer button { pointer-events: auto; }

@@ -2,6 +2,7 @@ import icons { Icon }
 import widgets/toasts
 import widgets/tooltips
 import ./controls { Controls }
+import ./footing
 import ./play
 import ./roster { Roster }
 import ./stage { Stage }
@@ -16,6 +17,7 @@ view Page() {
       <Stage/>
       <footer>
         <p class="tally">"{play.world.crossings().with_noun("safe crossing", "safe crossings")}"</p>
+        if footing.is_shown { <footing.Legend/> }
         if play.followed is not none {
           <button class="small" on.click={play.follow(none)}>
             <Icon name={icons.zoom_out}/>"Whole bridge"

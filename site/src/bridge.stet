@@ -28,7 +28,7 @@ pub view Bridge(world: World) {
   }
 }
 
-fn placement(deck: Deck, plank: Int) -> Text {
+pub fn placement(deck: Deck, plank: Int) -> Text {
   "translate({deck.point(plank).svg()}) rotate({deck.slope(plank).atan().to_degrees().to_fixed(0)})"
 }
 

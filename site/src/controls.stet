@@ -1,6 +1,7 @@
 // The buttons and sliders under the picture.
 import icons { Icon }
 import ./deck { Cable }
+import ./footing
 import ./play
 
 pub view Controls() {
@@ -23,6 +24,16 @@ pub view Controls() {
     </div>
     <div class="group cables">
       for cable in Cable.all { <Winch cable={cable}/> }
+    </div>
+    <div class="group">
+      <button
+        class="ghost"
+        aria-pressed={footing.is_shown}
+        data-tip="Show how steady each plank is, and which one a hoof picks"
+        on.click={footing.toggle()}
+      >
+        <Icon name={icons.eye}/>"Footing"
+      </button>
     </div>
   </section>
 }

@@ -3,6 +3,7 @@ import ./bridge { Bridge }
 import ./figure { Figure }
 import ./hand
 import ./marker { Marker, SpokenMarker }
+import ./footing
 import ./play
 import ./geometry { Point }
 import ./pose { Pose }
@@ -30,6 +31,7 @@ pub view Stage() {
   >
     <Backdrop/>
     <Bridge world={play.world}/>
+    if footing.is_shown { <footing.Overlay world={play.world}/> }
     for yak in play.world.yaks key yak.who {
       pose = play.world.pose(yak.who)
       <Figure who={yak.who} mood={yak.mood} pose={pose}/>

@@ -34,6 +34,8 @@ pub type Yak {
   pub readonly who: Who,
   pub readonly mood: Mood = :walking,
   pub readonly swing: Swing? = none,
+  // The planks that were within reach for the step that it's taking, or is waiting to take.
+  pub readonly options: List<Int> = [],
   // The most shake under any hoof that's down.
   pub readonly unease: Int = 0,
   time_in_mood: F64 = 0.0,
@@ -67,6 +69,7 @@ pub fn Yak.advance(
   @continue_step(edit crossing, shake, seconds)
   if @swing is not none { return }
 
+  @options.clear()
   mood = @reaction(leader) else @gait(crossing)
   match mood {
     :walking | :shuffling | :stretching => @go_forward(edit crossing, shake, mood)
@@ -163,6 +166,7 @@ fn Yak.begin_step(
   slowness: F64,
 ) {
   from = @hoof_x(crossing.yaks[@number()], leg)
+  @options = crossing.planks_within_reach(@number(), leg, intent.heading)
   plank = crossing.step(@number(), leg, intent, shake) else return
   to = plank_x(plank)
   planks = (to - from).abs() / plank_width

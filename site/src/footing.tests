@@ -1,0 +1,24 @@
+import test_tabs { css, wait }
+import ./reading { hooves_down, numbers, open_page }
+
+with test_tabs
+
+test "the overlay reddens the planks that a wave has reached, and no others" {
+  tab = open_page()
+  expect tab.count(css(".tint")) == 0
+  tab.click("Footing")
+  tab.click("Bounce")
+  wait(300ms)
+  expect tab.attribute(css("#tint-32"), "fill") == "hsl(0 68% 50%)"
+  expect tab.attribute(css("#tint-2"), "fill") == "hsl(144 68% 50%)"
+}
+
+test "a hoof lands on the plank that's shown as chosen" {
+  tab = open_page()
+  tab.click("Footing")
+  expect tab.count(css(".options.coat-norbu circle")) == 4
+  expect tab.count(css(".options.coat-momo circle")) == 2
+  chosen = numbers(tab, ".coat-norbu .chosen", "cx")[0]
+  wait(600ms)
+  expect hooves_down(tab, :norbu).any(hoof => hoof.x.is_near(chosen, 5.0))
+}
