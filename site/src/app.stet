@@ -3,12 +3,13 @@ import widgets/toasts
 import widgets/tooltips
 import ./controls { Controls }
 import ./footing
+import ./keys
 import ./play
 import ./roster { Roster }
 import ./stage { Stage }
 
 view Page() {
-  <main class="light">
+  <main class="light" on.keydown={keys.press(event)}>
     <div class="scene">
       <header>
         <h1>"Yaks on the Footbridge"</h1>

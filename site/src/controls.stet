@@ -2,6 +2,8 @@
 import icons { Icon }
 import ./deck { Cable }
 import ./footing
+import ./keys { KeyGuide }
+import ./notes { FieldNotes }
 import ./play
 
 pub view Controls() {
@@ -34,6 +36,7 @@ pub view Controls() {
       >
         <Icon name={icons.eye}/>"Footing"
       </button>
+      <FieldNotes><KeyGuide/></FieldNotes>
     </div>
   </section>
 }

@@ -1,0 +1,45 @@
+import test_tabs { css, role, wait }
+import ./reading { open_page }
+
+with test_tabs
+
+test "the notes start blank, and remember who was first to brace" {
+  tab = open_page()
+  wait(1s)
+  expect tab.texts(css(".seen-count")) == ["0/6"]
+  tab.press("b")
+  wait(500ms)
+  expect tab.texts(css(".seen-count")) == ["1/6"]
+  wait(2s)
+  tab.press("?")
+  expect tab.is_visible("Momo braced first.")
+    and tab.is_visible("Lift out one plank ahead of a yak.")
+  tab.press("escape")
+  expect not tab.is_visible(role(:dialog))
+}
+
+test "following the hints completes the notes" {
+  set_time_limit(120s)
+  tab = open_page()
+
+  // This leaves a gap of two planks ahead of Norbu, who stretches over it, and another ahead of
+  // Momo.
+  tab.focus(css("#stage"))
+  for (key, times) in [("left", 12), ("right", 1), ("right", 19), ("right", 1)] {
+    for _ in 0..times { tab.press(key) }
+    tab.press("enter")
+  }
+
+  wait(12s)
+  expect tab.texts(css(".seen-count")) == ["3/6"]
+  tab.type("Left cable", "100")
+  wait(6s)
+  for _ in 0..4 {
+    tab.press("b")
+    wait(1s)
+  }
+
+  expect tab.texts(css(".seen-count")) == ["6/6"]
+  tab.click("Field notes")
+  expect tab.is_visible("Momo backed up first.")
+}
