@@ -21,6 +21,8 @@ pub fn Camera.glide(edit self, goal: Camera, seconds: F64) {
   @width = approach(@width, goal.width, rate, seconds)
 }
 
+pub fn Camera.edges(self) -> (F64, F64) { (@center.x - @width / 2.0, @center.x + @width / 2.0) }
+
 // The box is flatter than the stage ever is, so its width always fits exactly, and the scene spills
 // over above and below to fill the rest.
 pub fn Camera.view_box(self) -> Text {

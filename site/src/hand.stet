@@ -16,8 +16,13 @@ type Press { pointer: Int, pixel: Point, offset: F64, plank: Int? }
 
 var press: Press? = none
 
+// The latest move of a pointer that's resting on the picture.
+var hover: PointerEvent? = none
+
 // Where the pointer is in the scene, while it's tugging.
 pub var tug: Point? = none
+
+live view_box = play.camera.view_box()
 
 fn scene_point(event: PointerEvent) -> Point {
   play.camera.point_at(Point(event.x, event.y), Point(event.width, event.height))
@@ -46,15 +51,39 @@ pub fn go_down(event: PointerEvent) {
 pub fn move(event: PointerEvent) {
   point = scene_point(event)
   held = @press else {
-    marker.mark(if 0 <= plank_at(point.x) < span { plank_near(point) } else { none })
+    @hover = event
+    mark_under(event)
     return
   }
 
   if held.pointer != event.id { return }
   if @tug is none and held.pixel.distance(Point(event.x, event.y)) < drag_threshold { return }
-  marker.mark(none)
+  leave()
   @tug = point
   play.hold(plank_at(point.x).clamp(0, span - 1), point.y + held.offset)
+}
+
+fn mark_under(event: PointerEvent) {
+  point = scene_point(event)
+  marker.mark(if 0 <= plank_at(point.x) < span { plank_near(point) } else { none })
+}
+
+// When the camera follows a yak, the planks slide along under a pointer that isn't moving.
+task keep_marker_under_pointer {
+  restart on @view_box
+
+  if @hover is some(event) and @press is none { mark_under(event) }
+}
+
+pub fn leave() {
+  @hover = none
+  marker.mark(none)
+}
+
+// The arrow keys take the marker over until the pointer moves again.
+pub fn nudge_marker(planks: Int) {
+  @hover = none
+  marker.move_by(planks)
 }
 
 pub fn come_up(event: PointerEvent) {

@@ -19,10 +19,11 @@ fn describe(world: World, plank: Int) -> Text {
 
 pub fn mark(plank: Int?) { @marked = plank }
 
-// The marker first appears in the middle of the picture.
+// The marker first appears in the middle of the picture, and can't be moved out of it.
 pub fn move_by(planks: Int) {
   next = @marked.map(plank => plank + planks) else plank_at(play.camera.center.x)
-  @marked = next.clamp(0, span - 1)
+  (left, right) = play.camera.edges()
+  @marked = next.clamp(plank_at(left) + 1, plank_at(right) - 1).clamp(0, span - 1)
 }
 
 pub fn press_marked() {

@@ -1,6 +1,6 @@
 import test_tabs { css, wait }
 import ./geometry { Point }
-import ./reading { click_at, hooves_down, open_page, plank_point, point_to }
+import ./reading { click_at, hooves_down, open_page, plank_point, point_to, position }
 
 with test_tabs
 
@@ -57,4 +57,27 @@ test "a gap made with the keyboard holds a yak up until the bridge is mended" {
   tab.click("Mend")
   wait(3s)
   expect tab.count(css(".plank.out")) == 0 and hooves_down(tab, :pema).any(hoof => hoof.x > 1200.0)
+}
+
+test "while the camera pans, the plank that's marked is the one that a click lifts" {
+  tab = open_page()
+  tab.click("Follow Momo")
+  wait(2s)
+  point_to(tab, plank_point(tab, 43))
+  wait(2s)
+  shown = position(tab, ".marker").x
+  tab.pointer_down()
+  tab.pointer_up()
+  expect shown > 890.0 and position(tab, ".plank.out").x == shown
+}
+
+test "the arrow keys keep the marker inside a close-up" {
+  tab = open_page()
+  tab.click("Follow Dolma")
+  wait(3s)
+  tab.focus(css("#stage"))
+  for _ in 0..26 { tab.press("right") }
+
+  // The picture runs from -180 to 720.
+  expect 680.0 < position(tab, ".marker").x < 720.0
 }

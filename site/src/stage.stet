@@ -19,11 +19,11 @@ pub view Stage() {
     role="application"
     aria-label="The footbridge. The left and right arrows pick a plank, and Enter lifts it out or puts it back."
     tabindex="0"
-    on.keydown.left.prevent={marker.move_by(-1)}
-    on.keydown.right.prevent={marker.move_by(1)}
+    on.keydown.left.prevent={hand.nudge_marker(-1)}
+    on.keydown.right.prevent={hand.nudge_marker(1)}
     on.keydown.enter={if not event.repeat { marker.press_marked() }}
     on.blur={marker.mark(none)}
-    on.pointerleave={marker.mark(none)}
+    on.pointerleave={hand.leave()}
     on.pointerdown={hand.go_down(event)}
     on.pointermove={hand.move(event)}
     on.pointerup={hand.come_up(event)}
