@@ -28,6 +28,13 @@ main {
   inset: 1rem var(--gutter) auto;
   pointer-events: none;
 }
+
+/* Close up, the cables and flags pass behind the title. */
+.scene.close-up > header {
+  inset: 0 0 auto;
+  padding: 1rem var(--gutter) 2.5rem;
+  background: linear-gradient(#d3e6e2 15%, #d3e6e2cc 60%, #d3e6e200);
+}
 .scene h1 { margin: 0; font-size: clamp(1.4rem, 2.5vw, 2.4rem); line-height: 1.15; }
 .scene header p { margin: 0.2rem 0 0; }
 
@@ -57,6 +64,6 @@ main {
 
 .coat-pema { --fur: #7b4f35; --mane: #5a3725; --face: #94654a; --blanket: #c93d30; }
 .coat-momo { --fur: #cb9254; --mane: #a56c38; --face: #dfae74; --blanket: #22867a; }
-.coat-norbu { --fur: #433b40; --mane: #2c262b; --face: #6a6066; --blanket: #d9861c; }
+.coat-norbu { --fur: #52484f; --mane: #332c32; --face: #7a6f76; --blanket: #d9861c; }
 .coat-dolma { --fur: #efe3cf; --mane: #b9a487; --face: #d9c7aa; --blanket: #3564b3; }
 .coat-tashi { --fur: #7c7879; --mane: #555154; --face: #a9a3a0; --blanket: #94397c; }

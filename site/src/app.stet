@@ -10,7 +10,7 @@ import ./stage { Stage }
 
 view Page() {
   <main class="light" on.keydown={keys.press(event)}>
-    <div class="scene">
+    <div class="scene" class.close-up={play.followed is not none}>
       <header>
         <h1>"Yaks on the Footbridge"</h1>
         <p>"Drag the bridge and let go. Tap a plank to lift it out."</p>

@@ -5,3 +5,5 @@
 .winch { flex: 0 1 13rem; gap: 0; font-size: 0.85rem; }
 .winch span { display: flex; justify-content: space-between; align-items: baseline; }
 .winch input { width: 100%; min-width: 0; }
+
+button[aria-pressed="true"] { color: var(--paper); background: var(--ink); }

@@ -6,7 +6,7 @@
 .horn { fill: #f7ebd0; stroke: #9d8767; stroke-width: 0.8; }
 .hoof, .pupil { fill: #211815; }
 
-.leg { --leg: var(--mane); }
+.leg { --leg: color-mix(in srgb, var(--fur) 70%, var(--mane)); }
 .leg.far { --leg: color-mix(in srgb, var(--mane) 68%, #120c0a); }
 
 .thigh, .shin, .tufts, .trim, .line, .lids { fill: none; stroke-linecap: round; }

@@ -53,7 +53,7 @@ view JointedLeg(limb: Limb, scale: F64) {
 view Coat() {
   <path
     class="mane"
-    d="M-57-18Q-62 0-57 14L-51 8-47 18-40 10-34 21-27 12-21 23-14 14-7 24 0 14 7 23 13 13 20 22 26 12 33 20 39 10 46 19 51 9 57 15Q64-4 58-22Z"
+    d="M-57-18Q-62-4-57 9L-51 3-47 11-40 5-34 13-27 7-21 17-14 10-7 19 0 11 7 19 13 10 20 16 26 7 33 13 39 5 46 12 51 4 57 10Q64-4 58-22Z"
   />
   <path
     class="fur"

@@ -1,5 +1,5 @@
 .title { display: flex; justify-content: space-between; align-items: center; }
-.title h2 { margin: 0; font-size: 1.5rem; }
+.title h2 { margin: 0; font: 700 1.6rem var(--font-heading); }
 
 .sights {
   display: grid;

@@ -1,4 +1,13 @@
-.roster { display: grid; grid-template-columns: repeat(auto-fit, minmax(14rem, 1fr)); gap: 0.5rem; }
+/* In a narrow window the cards scroll sideways, so that the bridge stays in sight. */
+.roster {
+  display: grid;
+  grid-auto-flow: column;
+  grid-auto-columns: minmax(14.5rem, 1fr);
+  gap: 0.5rem;
+  margin: -3px calc(-1 * var(--gutter));
+  padding: 3px var(--gutter);
+  overflow-x: auto;
+}
 
 .yak-card {
   display: flex;

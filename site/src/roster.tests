@@ -37,6 +37,7 @@ test "a phone starts close up, fits its screen, and lifts the plank that's tappe
   tab.resize(390, 800)
   tab.visit("/")
   expect tab.is_visible("Whole bridge") and not tab.overflows_horizontally(css("html"))
+  expect tab.bounding_box(css("main")).height == 800.0
   click_at(tab, plank_point(tab, 22))
   expect tab.attribute(css(".plank.out"), "id") == "plank-22"
 }

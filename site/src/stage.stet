@@ -44,7 +44,7 @@ pub view Stage() {
 }
 
 view Bubble(yak: Yak, pose: Pose) {
-  live above = pose.center.plus(Point(12.0, -82.0 * pose.scale))
+  live above = pose.center.plus(Point(12.0, -92.0 * pose.scale))
 
   <g id="bubble-{yak.who.name}" class="bubble" transform="translate({@above.svg()})">
     <rect x="-48" y="-33" width="96" height="26" rx="13"/>
