@@ -12,3 +12,7 @@
 }
 .key { width: 0.7rem; height: 0.7rem; margin-left: 0.4rem; border: 2px solid #d9861c; border-radius: 50%; background: #fffcf5; }
 .key.filled { background: #d9861c; }
+
+@media (width < 44rem) {
+  .legend { flex-basis: 100%; justify-content: center; order: -1; }
+}

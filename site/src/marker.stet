@@ -40,7 +40,13 @@ pub fn press(plank: Int) {
   }
 }
 
-fn explain(reason: Str) { toasts.show(reason, duration: 3s) }
+// Someone who keeps trying is only told once at a time.
+action explain(reason: Text) {
+  skip if running for reason
+
+  toasts.show(reason, duration: 3s)
+  await sleep(3s)
+}
 
 pub view Marker() {
   plank = @marked else return

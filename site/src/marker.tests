@@ -21,7 +21,7 @@ test "a plank with a hoof on it stays, and the page says whose it is" {
   for hoof in hooves_down(tab, :momo) { click_at(tab, hoof) }
   expect tab.count(css(".plank.out")) == 0
   expect tab.texts(css(".marker")) == ["Momo is on it"]
-  expect tab.is_visible("Momo has a hoof on that plank.")
+  expect tab.is_visible("Momo has a hoof on that plank.") and tab.count(css(".toast")) == 1
 }
 
 test "nothing is lifted by a click on the sky or the boardwalk, or by a tug that returns" {

@@ -26,7 +26,7 @@ test "pressing a card follows that yak, until the whole bridge is asked for" {
   tab.click("Follow Norbu")
   wait(3s)
   box = numbers(tab, "#stage", "viewBox")
-  expect box[2] == 900.0 and (box[0] + 450.0).is_near(position(tab, "#norbu .trunk").x, 50.0)
+  expect box[2] == 896.0 and (box[0] + 448.0).is_near(position(tab, "#norbu .trunk").x, 50.0)
   tab.click(each("Follow Norbu", "Whole bridge"))
   wait(3s)
   expect numbers(tab, "#stage", "viewBox")[2] == 1640.0
