@@ -82,6 +82,24 @@ test "a gap of two planks stops the calf, and the rest line up behind" {
   expect world.crossings() >= 6
 }
 
+test "wherever the caravan has piled up, its own weight doesn't keep it there" {
+  set_time_limit(120s)
+  first = each(0, 6, 12, 20, 32, 46, 54, 60)
+  var world = World(), backed_up = Set<Who>()
+  for plank in first..(first + 4) { world.lift_out(plank) }
+  for _ in 0..400 {
+    world.advance(0.25)
+    for yak in world.yaks {
+      if yak.mood == :backing { backed_up.add(yak.who) }
+    }
+  }
+
+  expect world.crossings() == 0 and backed_up.has(:pema) and backed_up.has(:momo)
+  world.mend()
+  world.advance(120.0)
+  expect world.crossings() >= 5
+}
+
 test "after any mischief, a mended bridge gets every yak walking again" (
   mischiefs: [Mischief; 12],
 ) {

@@ -154,7 +154,7 @@ fn Yak.go_backward(edit self, edit crossing: Crossing, shake: Shake) {
   leg = crossing.yaks[@number()].leading_leg()
   intent = Intent { heading: :backward, stride: -@who.stride, tolerance: @who.tolerance }
   @begin_step(edit crossing, shake, leg, intent, 1.2)
-  @become(:backing)
+  @become(if @swing is none { :pondering } else { :backing })
 }
 
 fn Yak.begin_step(

@@ -48,6 +48,19 @@ test "at a wide gap a yak waits and backs up, and it goes on once there's a plan
   expect trial.moods(20, 0) == [:pondering, :walking, :stretching, :walking]
 }
 
+test "a yak that's marooned isn't said to be backing up while it stands still" {
+  var trial = Trial()
+  _ = trial.moods(2, 7)
+  for plank in 0..30 {
+    if not trial.crossing.yaks[0].stands_on(plank) { trial.crossing.lift_out(plank) }
+  }
+
+  for _ in 0..600 {
+    trial.yak.advance(edit trial.crossing, Shake {}, none, 0.05)
+    expect trial.yak.mood != :backing or trial.yak.swing is not none
+  }
+}
+
 test "a yak keeps its distance, and makes room for one that's backing up" {
   var trial = Trial()
   expect trial.moods(9, 0, leader: Leader { distance: 8, mood: :waiting }) == [:walking, :queueing]
