@@ -1,12 +1,15 @@
 import icons { Icon }
 import widgets/toasts
 import widgets/tooltips
+import ./chimes { Chimes, WebChimes }
 import ./controls { Controls }
 import ./footing
 import ./keys
 import ./play
 import ./roster { Roster }
 import ./stage { Stage }
+
+with Chimes = WebChimes {}
 
 view Page() {
   <main class="light" on.keydown={keys.press(event)}>

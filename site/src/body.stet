@@ -80,3 +80,5 @@ pub fn Body.squash(self, ground: Ground) -> F64 {
 
 // The load's angle from hanging straight down, in radians. Its straps stop it at 1.
 pub fn Body.sway(self) -> F64 { @load.value.tanh() }
+
+pub fn Body.sway_speed(self) -> F64 { @load.speed }

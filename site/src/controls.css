@@ -6,4 +6,4 @@
 .winch span { display: flex; justify-content: space-between; align-items: baseline; }
 .winch input { width: 100%; min-width: 0; }
 
-button[aria-pressed="true"] { color: var(--paper); background: var(--ink); }
+.group :global(button[aria-pressed="true"]) { color: var(--paper); background: var(--ink); }

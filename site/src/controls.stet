@@ -1,5 +1,6 @@
 // The buttons and sliders under the picture.
 import icons { Icon }
+import ./bells { BellsButton }
 import ./deck { Cable }
 import ./footing
 import ./keys { KeyGuide }
@@ -36,6 +37,7 @@ pub view Controls() {
       >
         <Icon name={icons.eye}/>"Footing"
       </button>
+      <BellsButton/>
       <FieldNotes><KeyGuide/></FieldNotes>
     </div>
   </section>

@@ -27,7 +27,7 @@ fn under_way() -> World {
 
 fn framing(scene: World, subject: Who?) -> Camera {
   who = subject else return whole_bridge
-  close_up(scene.body_x(who), Window.size())
+  close_up(scene.body(who).x, Window.size())
 }
 
 task run_clock {

@@ -39,11 +39,9 @@ pub fn World.stance(self, who: Who) -> Stance { @crossing.yaks[Int(who)] }
 
 pub fn World.yak(self, who: Who) -> read Yak { @yaks[Int(who)] }
 
-pub fn World.body_x(self, who: Who) -> F64 { @bodies[Int(who)].x }
+pub fn World.body(self, who: Who) -> read Body { @bodies[Int(who)] }
 
-pub fn World.pose(self, who: Who) -> Pose {
-  Pose(@bodies[Int(who)], @yak(who), @stance(who), @deck)
-}
+pub fn World.pose(self, who: Who) -> Pose { Pose(@body(who), @yak(who), @stance(who), @deck) }
 
 // How many times a yak has got all four hooves onto the far bank.
 pub fn World.crossings(self) -> Int { @laps + @crossing.yaks.count(yak => yak.back() >= span) }
