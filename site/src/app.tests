@@ -34,3 +34,10 @@ test "a crossing is counted once all four hooves are on the far bank" {
   expect hooves_down(tab, :pema).all(hoof => hoof.x > 1280.0)
   expect hooves_down(tab, :pema).any(hoof => hoof.x < 1340.0)
 }
+
+test "no run of presses breaks the page" {
+  set_time_limit(120s)
+  tab = open_page()
+  tab.run_random_steps(30)
+  for who in Who.all { expect hooves_down(tab, who).size >= 3 }
+}

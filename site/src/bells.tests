@@ -22,8 +22,7 @@ test "the bells of the yaks in the picture ring, but only while they're switched
   expect Chimes.pitches.size == heard
 }
 
-test "the real bells can be played in a browser" with test_tabs {
-  test_tabs.browser_only()
+test "the real bells play without an error" with test_tabs {
   tab = open_page()
   tab.click("Bells")
   wait(1s)

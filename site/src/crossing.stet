@@ -118,6 +118,16 @@ pub fn Crossing.step(edit self, yak: Int, leg: Leg, intent: Intent, shake: Shake
     }
   }
 
+  // Whatever "within reach" means, no hoof is sent at a hole, or further than a leg goes, and no
+  // other hoof slides.
+  claim if result is some(chosen) {
+    not @gaps.has(chosen) and (chosen - old @yaks[yak].plank(leg)).abs() <= @yaks[yak].reach
+  }
+
+  claim every other: Leg {
+    other == leg or @yaks[yak].plank(other) == old @yaks[yak].plank(other)
+  }
+
   favorite = @yaks[yak].plank(leg) + intent.stride
   chosen = try shake.steadiest(@planks_within_reach(yak, leg, intent.heading), favorite)
   if shake.at(chosen) > intent.tolerance { return none }

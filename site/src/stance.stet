@@ -61,7 +61,9 @@ pub fn Stance.can_reach(self, leg: Leg, plank: Int) -> Bool {
 // other three never hold it back.
 pub fn Stance.trailing_leg(self) -> Leg {
   claim if @raised is none {
-    every distance in 1..=@reach { @can_reach(result, @plank(result) + distance) }
+    every plank: Int {
+      if 0 < plank - @plank(result) <= @reach { @can_reach(result, plank) }
+    }
   }
 
   Leg.all.min_by(leg => @rump_for(leg)) else panic("a yak has legs")
