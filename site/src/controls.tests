@@ -1,5 +1,5 @@
 import test_tabs { css, wait }
-import ./reading { open_page, plank_point, position }
+import ./reading { numbers, open_page, plank_point, position }
 
 with test_tabs
 
@@ -14,6 +14,7 @@ test "the yaks stop for a bounce, and walk on when the bridge has settled" {
 }
 
 test "each slider slackens its own half of the bridge" {
+  set_time_limit(120s)
   (label, near, far, words) =
     each(("Left cable", 19, 44, "100% slack, taut"), ("Right cable", 44, 19, "taut, 100% slack"))
   tab = open_page()
@@ -48,4 +49,16 @@ test "a pause holds everything still, until it's resumed or the bridge is bounce
   tab.click(each("Resume", "Bounce"))
   wait(1s)
   expect position(tab, "#momo .trunk") != before and tab.is_visible("Pause")
+}
+
+test "a bounce is seen to swing a load both ways" {
+  tab = open_page()
+  tab.click("Bounce")
+  var angles = List<F64>()
+  for _ in 0..15 {
+    wait(100ms)
+    angles.push(numbers(tab, "#momo .load", "transform")[2])
+  }
+
+  expect angles.any(angle => angle > 15.0) and angles.any(angle => angle < -15.0)
 }

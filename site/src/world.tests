@@ -48,6 +48,11 @@ fn check_pose(world: World, who: Who) {
   }
 }
 
+fn hip_clearance(world: World, who: Who) -> F64 {
+  center = world.pose(who).center
+  world.deck.y_at(center.x) - center.y
+}
+
 test "a load rocks as its yak walks, and swings wider when the deck is thumped" {
   var world = under_way(), sways = List<F64>()
   for frame in 0..120 {
@@ -59,6 +64,37 @@ test "a load rocks as its yak walks, and swings wider when the deck is thumped" 
 
   expect 5.0 < (sways[..60].max() else 0.0) < 22.0
   expect (sways[60..].max() else 0.0) > 30.0
+}
+
+test "on a heaving deck, each step goes to the steadiest of the planks on offer" {
+  var world = under_way(), real_choices = 0
+  for frame in 0..3600 {
+    if frame % 200 == 0 { world.deck.thump(12, 300.0) }
+    before = copy world
+    world.tick(longest_tick)
+    for yak in world.yaks {
+      leg = world.stance(yak.who).raised else continue
+      chosen = world.stance(yak.who).plank(leg)
+      if chosen == before.stance(yak.who).plank(leg) { continue }
+      felt = before.deck.shake()
+      expect yak.options.has(chosen) and felt.at(chosen) <= yak.who.tolerance
+      expect yak.options.all(plank => felt.at(chosen) <= felt.at(plank))
+      if yak.options.any(plank => felt.at(chosen) < felt.at(plank)) { real_choices += 1 }
+    }
+  }
+
+  expect real_choices > 50
+}
+
+test "a kneeling yak is low on the deck" {
+  var world = under_way()
+  expect hip_clearance(world, :momo) > 30.0
+  for _ in 0..4 {
+    world.deck.thump(world.stance(:momo).front(), 600.0)
+    world.advance(0.8)
+  }
+
+  expect world.yak(:momo).mood == :kneeling and hip_clearance(world, :momo) < 24.0
 }
 
 test "left alone, the caravan keeps crossing, and nobody is frightened" {
