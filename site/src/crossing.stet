@@ -33,6 +33,13 @@ spec fn are_apart(a: Stance, b: Stance) -> Bool {
   a.front() + clearance <= b.back() or b.front() + clearance <= a.back()
 }
 
+// Two crossings have the same planks and the same yaks, apart from where one yak's hooves are.
+pub spec fn differ_only_in_hooves_of(yak: Int, a: Crossing, b: Crossing) -> Bool {
+  identical(a.gaps, b.gaps) and a.yaks.size == b.yaks.size and every i in 0..a.yaks.size {
+    if i == yak { a.yaks[i].reach == b.yaks[i].reach } else { identical(a.yaks[i], b.yaks[i]) }
+  }
+}
+
 pub proof fn three_hooves_are_on_planks(crossing: Crossing) {
   claim every yak in crossing.yaks {
     Leg.all.count(leg => yak.is_down(leg) and crossing.has_plank(yak.plank(leg))) >= 3
@@ -58,9 +65,22 @@ pub fn Crossing.lift_out(edit self, plank: Int) {
   @gaps.add(plank)
 }
 
-pub fn Crossing.put_back(edit self, plank: Int) { _ = @gaps.swap_remove(plank) }
+pub fn Crossing.put_back(edit self, plank: Int) {
+  claim every other: Int {
+    @has_plank(other) == (other == plank or old @has_plank(other))
+  }
 
-pub fn Crossing.mend(edit self) { @gaps = Set() }
+  claim @yaks == old @yaks
+
+  _ = @gaps.swap_remove(plank)
+}
+
+pub fn Crossing.mend(edit self) {
+  claim every plank: Int { @has_plank(plank) }
+  claim @yaks == old @yaks
+
+  @gaps = Set()
+}
 
 // A plank is within reach if it's there, the leg gets to it, and it isn't crowding another yak.
 pub fn Crossing.is_within_reach(self, yak: Int, leg: Leg, heading: Heading, plank: Int) -> Bool {
@@ -128,6 +148,8 @@ pub fn Crossing.step(edit self, yak: Int, leg: Leg, intent: Intent, shake: Shake
     other == leg or @yaks[yak].plank(other) == old @yaks[yak].plank(other)
   }
 
+  claim differ_only_in_hooves_of(yak, self, old self)
+
   favorite = @yaks[yak].plank(leg) + intent.stride
   chosen = try shake.steadiest(@planks_within_reach(yak, leg, intent.heading), favorite)
   if shake.at(chosen) > intent.tolerance { return none }
@@ -138,7 +160,10 @@ pub fn Crossing.step(edit self, yak: Int, leg: Leg, intent: Intent, shake: Shake
 // Puts a raised hoof down. It returns false if its plank was lifted out while it was in the air.
 pub fn Crossing.land(edit self, yak: Int) -> Bool {
   claim result == (@yaks[yak].raised is none)
+  claim result == every leg: Leg { @has_plank(@yaks[yak].plank(leg)) }
+  claim result or identical(self, old self)
   claim every leg: Leg { @yaks[yak].plank(leg) == old @yaks[yak].plank(leg) }
+  claim differ_only_in_hooves_of(yak, self, old self)
 
   leg = @yaks[yak].raised else return true
   if not @has_plank(@yaks[yak].plank(leg)) { return false }
@@ -155,12 +180,27 @@ pub proof fn no_hoof_is_stranded(crossing: Crossing, yak: Int, leg: Leg, other: 
 
 // Adds a yak on the near bank, behind all the others, and at least `distance` from the bridge.
 pub fn Crossing.join(edit self, reach: Reach, distance: Size) {
+  claim @yaks.size == old @yaks.size + 1 and identical(@gaps, old @gaps)
+  claim every i in 0..(old @yaks.size) { @yaks[i] == old @yaks[i] }
+  claim @yaks.last() is some(newcomer)
+    and newcomer.reach == reach
+    and is_last_in_line(newcomer, old @yaks, distance)
+
   @yaks.push(@last_in_line(reach, distance))
 }
 
 // Brings a yak that has crossed round to the back of the line.
 pub fn Crossing.rejoin(edit self, yak: Int, distance: Size) {
+  claim is_last_in_line(@yaks[yak], old @yaks, distance)
+  claim differ_only_in_hooves_of(yak, self, old self)
+
   @yaks[yak] = @last_in_line(@yaks[yak].reach, distance)
+}
+
+spec fn is_last_in_line(stance: Stance, line: [Stance], distance: Int) -> Bool {
+  stance.raised is none
+    and stance.front() < -distance
+    and every other in line { stance.front() + clearance <= other.back() }
 }
 
 fn Crossing.last_in_line(self, reach: Reach, distance: Size) -> Stance {
