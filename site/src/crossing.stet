@@ -1,5 +1,6 @@
 // The rules of the bridge: which planks are in, and whose hooves are on them. Nothing else can move
 // a hoof or a plank.
+import ./rules { is_clear_of, is_in_reach }
 import ./stance { Leg, Reach, Stance }
 import ./steadiness { Shake }
 
@@ -42,7 +43,13 @@ pub spec fn differ_only_in_hooves_of(yak: Int, a: Crossing, b: Crossing) -> Bool
 
 pub proof fn three_hooves_are_on_planks(crossing: Crossing) {
   claim every yak in crossing.yaks {
-    Leg.all.count(leg => yak.is_down(leg) and crossing.has_plank(yak.plank(leg))) >= 3
+    Leg.all.count(leg => yak.raised != leg and crossing.has_plank(yak.plank(leg))) >= 3
+  }
+}
+
+pub proof fn yaks_keep_apart(crossing: Crossing, leg: Leg) {
+  claim every i, yak in crossing.yaks {
+    every j, other in crossing.yaks { i == j or is_clear_of(other, yak.plank(leg)) }
   }
 }
 
@@ -83,7 +90,9 @@ pub fn Crossing.mend(edit self) {
 }
 
 // A plank is within reach if it's there, the leg gets to it, and it isn't crowding another yak.
-pub fn Crossing.is_within_reach(self, yak: Int, leg: Leg, heading: Heading, plank: Int) -> Bool {
+fn Crossing.is_within_reach(self, yak: Int, leg: Leg, heading: Heading, plank: Int) -> Bool {
+  claim result == is_in_reach(self, yak, leg, heading, plank)
+
   stance = @yaks[yak]
   is_on_the_way = match heading {
     :forward => plank > stance.plank(leg)
@@ -104,8 +113,10 @@ fn Crossing.has_room(self, yak: Int, plank: Int) -> Bool {
 
 pub fn Crossing.planks_within_reach(self, yak: Int, leg: Leg, heading: Heading) -> List<Int> {
   claim every plank: Int {
-    result.has(plank) == @is_within_reach(yak, leg, heading, plank)
+    result.has(plank) == is_in_reach(self, yak, leg, heading, plank)
   }
+
+  claim every plank in result { @yaks[yak].can_reach(leg, plank) }
 
   (here, reach) = (@yaks[yak].plank(leg), @yaks[yak].reach)
   var found = List<Int>()
@@ -121,7 +132,7 @@ pub fn Crossing.planks_within_reach(self, yak: Int, leg: Leg, heading: Heading) 
 pub fn Crossing.step(edit self, yak: Int, leg: Leg, intent: Intent, shake: Shake) -> Int? {
   claim match result {
     some(chosen) => {
-      (old self).is_within_reach(yak, leg, intent.heading, chosen)
+      is_in_reach(old self, yak, leg, intent.heading, chosen)
         and shake.at(chosen) <= intent.tolerance
         and @yaks[yak].raised == leg
         and @yaks[yak].plank(leg) == chosen
@@ -130,7 +141,7 @@ pub fn Crossing.step(edit self, yak: Int, leg: Leg, intent: Intent, shake: Shake
   }
 
   claim every plank: Int {
-    if (old self).is_within_reach(yak, leg, intent.heading, plank) {
+    if is_in_reach(old self, yak, leg, intent.heading, plank) {
       match result {
         some(chosen) => shake.at(chosen) <= shake.at(plank)
         none => shake.at(plank) > intent.tolerance
@@ -175,7 +186,7 @@ pub fn Crossing.land(edit self, yak: Int) -> Bool {
 pub proof fn no_hoof_is_stranded(crossing: Crossing, yak: Int, leg: Leg, other: Leg) {
   require 0 <= yak < crossing.yaks.size and crossing.yaks[yak].raised == leg
   require other != leg and other.is_fore == leg.is_fore
-  claim crossing.is_within_reach(yak, leg, :either, crossing.yaks[yak].plank(other))
+  claim is_in_reach(crossing, yak, leg, :either, crossing.yaks[yak].plank(other))
 }
 
 // Adds a yak on the near bank, behind all the others, and at least `distance` from the bridge.

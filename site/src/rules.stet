@@ -1,0 +1,41 @@
+// The README's words about a step, for claims to use. They're written from the hooves alone, with
+// their own numbers, and mustn't borrow the code's helpers, or one slip would change both.
+import ./crossing { Crossing, Heading }
+import ./stance { Leg, Stance }
+
+pub spec fn is_in_reach(
+  crossing: Crossing,
+  yak: Int,
+  leg: Leg,
+  heading: Heading,
+  plank: Int,
+) -> Bool {
+  stance = crossing.yaks[yak]
+  crossing.has_plank(plank)
+    and (heading != :forward or plank > stance.plank(leg))
+    and (heading != :backward or plank < stance.plank(leg))
+    and leg_gets_to(stance, leg, plank)
+    and every i, other in crossing.yaks { i == yak or is_clear_of(other, plank) }
+}
+
+// The other three hooves are down, and all four would still be under one body.
+pub spec fn leg_gets_to(stance: Stance, leg: Leg, plank: Int) -> Bool {
+  (plank - stance.plank(leg)).abs() <= stance.reach and every other: Leg {
+    if other != leg {
+      stance.raised != other and fit_one_body(stance.reach, leg, other, plank - stance.plank(other))
+    }
+  }
+}
+
+// `lead` is how far the first leg's hoof is ahead of the other's.
+spec fn fit_one_body(reach: Int, leg: Leg, other: Leg, lead: Int) -> Bool {
+  match (leg.is_fore, other.is_fore) {
+    (true, false) => 1 <= lead <= 2 * reach + 1
+    (false, true) => 1 <= -lead <= 2 * reach + 1
+    else => lead.abs() <= reach
+  }
+}
+
+pub spec fn is_clear_of(stance: Stance, plank: Int) -> Bool {
+  every leg: Leg { (plank - stance.plank(leg)).abs() >= 6 }
+}
