@@ -149,6 +149,17 @@ pub fn Crossing.step(edit self, yak: Int, leg: Leg, intent: Intent, shake: Shake
     }
   }
 
+  // A tie goes to the stride that the yak likes.
+  spec liked = old @yaks[yak].plank(leg) + intent.stride
+  claim if result is some(chosen) {
+    every plank: Int {
+      if is_in_reach(old self, yak, leg, intent.heading, plank)
+          and shake.at(plank) == shake.at(chosen) {
+        (chosen - liked).abs() <= (plank - liked).abs()
+      }
+    }
+  }
+
   // Whatever "within reach" means, no hoof is sent at a hole, or further than a leg goes, and no
   // other hoof slides.
   claim if result is some(chosen) {

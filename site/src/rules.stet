@@ -39,3 +39,17 @@ spec fn fit_one_body(reach: Int, leg: Leg, other: Leg, lead: Int) -> Bool {
 pub spec fn is_clear_of(stance: Stance, plank: Int) -> Bool {
   every leg: Leg { (plank - stance.plank(leg)).abs() >= 6 }
 }
+
+// No hoof is further behind its place under the body.
+pub spec fn is_trailing(stance: Stance, leg: Leg) -> Bool {
+  every other: Leg { progress(stance, leg) <= progress(stance, other) }
+}
+
+pub spec fn is_leading(stance: Stance, leg: Leg) -> Bool {
+  every other: Leg { progress(stance, leg) >= progress(stance, other) }
+}
+
+// It's the same for all four legs of a yak that stands square.
+spec fn progress(stance: Stance, leg: Leg) -> Int {
+  stance.plank(leg) - if leg.is_fore { stance.reach + 1 } else { 0 }
+}

@@ -1,5 +1,6 @@
 // Where one yak's hooves are, and where its legs let it put them. Places are plank numbers, which
 // rise in the direction that the caravan walks.
+import ./rules { is_leading, is_trailing, leg_gets_to }
 
 // The legs are listed in the order that a walking yak moves them.
 pub table Leg | is_fore: Bool | is_near: Bool {
@@ -60,16 +61,25 @@ pub fn Stance.can_reach(self, leg: Leg, plank: Int) -> Bool {
 // The leg that has been left furthest behind. Going forward it's always the next to move, since the
 // other three never hold it back.
 pub fn Stance.trailing_leg(self) -> Leg {
+  claim is_trailing(self, result)
   claim if @raised is none {
     every plank: Int {
-      if 0 < plank - @plank(result) <= @reach { @can_reach(result, plank) }
+      if 0 < plank - @plank(result) <= @reach { leg_gets_to(self, result, plank) }
     }
   }
 
   Leg.all.min_by(leg => @rump_for(leg)) else panic("a yak has legs")
 }
 
+// The leg that's furthest ahead, which is the next to move going backward, for the same reason.
 pub fn Stance.leading_leg(self) -> Leg {
+  claim is_leading(self, result)
+  claim if @raised is none {
+    every plank: Int {
+      if 0 < @plank(result) - plank <= @reach { leg_gets_to(self, result, plank) }
+    }
+  }
+
   Leg.all.max_by(leg => @rump_for(leg)) else panic("a yak has legs")
 }
 

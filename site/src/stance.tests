@@ -17,6 +17,19 @@ test "a hoof can't leave the other three behind" {
   expect reachable(stance, :far_hind) == [9, 10, 11, 12, 13]
 }
 
+test "the next leg to move is the one that's furthest from its place, and a tie goes by the gait" {
+  var stance = Stance(3, 10), order = List<Leg>()
+  for _ in 0..4 {
+    leg = stance.trailing_leg()
+    order.push(leg)
+    stance.raise(leg, stance.plank(leg) + if leg == :far_hind { 2 } else { 1 })
+    stance.put_down()
+  }
+
+  expect order == [:near_hind, :near_fore, :far_hind, :far_fore]
+  expect stance.leading_leg() == :far_hind
+}
+
 test "while one hoof is up, it stands on nothing and no other can move" {
   var stance = Stance(3, 10)
   stance.raise(:near_fore, 16)

@@ -4,13 +4,23 @@
 pub data Shake { of_planks: List<Int> = [] }
 
 // The boardwalks on the banks never move.
-pub fn Shake.at(self, plank: Int) -> Int { @of_planks.get(plank) else 0 }
+pub fn Shake.at(self, plank: Int) -> Int {
+  claim result == if 0 <= plank < @of_planks.size { @of_planks[plank] } else { 0 }
+
+  @of_planks.get(plank) else 0
+}
 
 // Of several planks that are equally steady, this picks the one nearest to `favorite`.
 pub fn Shake.steadiest(self, planks: [Int], favorite: Int) -> Int? {
   claim (result is none) == planks.is_empty()
   claim if result is some(chosen) {
     planks.has(chosen) and every plank in planks { @at(chosen) <= @at(plank) }
+  }
+
+  claim if result is some(chosen) {
+    every plank in planks {
+      if @at(plank) == @at(chosen) { (chosen - favorite).abs() <= (plank - favorite).abs() }
+    }
   }
 
   planks.min_by(plank => (@at(plank), (plank - favorite).abs()))
