@@ -28,6 +28,9 @@ Where the brief was silent, the page decides as follows.
 - A plank is *within reach* if it's in the bridge, lies the way that the yak is going, is no more than
   two to four planks from the hoof (by the yak's size), leaves all four hooves under one body, and
   doesn't crowd another yak.
+- A yak tries one leg for each step: its *trailing* leg, the one furthest behind its place under the
+  body. If that has no plank it waits, even when another leg could step. Going backward it tries only
+  its leading leg, and stops to ponder if that has none.
 - A plank is *steadier* the less it has moved lately, and a very steep one is unsteady too. That's
   counted in whole points, and a tie goes to the stride that the yak likes.
 - A yak also waits if even the steadiest plank is past its own tolerance. After four seconds it backs

@@ -2,6 +2,21 @@
 // their own numbers, and mustn't borrow the code's helpers, or one slip would change both.
 import ./crossing { Crossing, Heading }
 import ./stance { Leg, Stance }
+import ./steadiness { Shake }
+
+// No plank in reach has less shake than `least`.
+pub spec fn none_is_steadier(
+  crossing: Crossing,
+  yak: Int,
+  leg: Leg,
+  heading: Heading,
+  shake: Shake,
+  least: Int,
+) -> Bool {
+  every plank: Int {
+    if is_in_reach(crossing, yak, leg, heading, plank) { shake.at(plank) >= least }
+  }
+}
 
 pub spec fn is_in_reach(
   crossing: Crossing,
@@ -52,4 +67,13 @@ pub spec fn is_leading(stance: Stance, leg: Leg) -> Bool {
 // It's the same for all four legs of a yak that stands square.
 spec fn progress(stance: Stance, leg: Leg) -> Int {
   stance.plank(leg) - if leg.is_fore { stance.reach + 1 } else { 0 }
+}
+
+pub spec fn other_of_pair(leg: Leg) -> Leg {
+  match leg {
+    :near_hind => :far_hind
+    :far_hind => :near_hind
+    :near_fore => :far_fore
+    :far_fore => :near_fore
+  }
 }

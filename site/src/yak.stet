@@ -1,9 +1,10 @@
 // What a yak decides to do. It only ever asks the crossing for a step, so no mood can break a rule.
 import math { pi }
-import ./crossing { Crossing, Intent, clearance }
+import ./crossing { Crossing, Intent, clearance, differ_only_in_hooves_of, no_hoof_is_stranded }
 import ./deck { plank_width, plank_x }
 import ./geometry { mix }
 import ./herd { Mood, Who }
+import ./rules { is_in_reach, is_leading, is_trailing, none_is_steadier, other_of_pair }
 import ./stance { Leg, Stance }
 import ./steadiness { Shake }
 
@@ -62,6 +63,31 @@ pub fn Yak.advance(
   leader: Leader?,
   seconds: F64,
 ) {
+  spec me = Int(old @who)
+  claim @who == old @who and differ_only_in_hooves_of(me, crossing, old crossing)
+
+  // The crossing's choice of plank is only as good as what it's asked.
+  claim before Crossing.step(bridge, yak, leg, intent, judged) {
+    yak == me and judged == shake and may_try(old @who, bridge, leg, intent)
+  }
+
+  claim never uses Crossing.rejoin
+
+  // A hoof whose plank was snatched has been given another.
+  claim every leg: Leg { crossing.has_plank(crossing.yaks[me].plank(leg)) }
+
+  // It waits just when it has tried its trailing leg in vain. It doesn't then try another.
+  claim every Crossing.step(_, _, _, intent, _) returned chosen {
+    if intent.heading == :forward { (@mood == :waiting) == (chosen is none) }
+  }
+
+  claim if @mood == :waiting and @swing is none {
+    any leg: Leg {
+      is_trailing(crossing.yaks[me], leg)
+        and none_is_steadier(crossing, me, leg, :forward, shake, @who.tolerance + 1)
+    }
+  }
+
   @unease = shake_underfoot(crossing.yaks[@number()], shake)
   @time_in_mood += seconds
   @time_calm = if @is_alarmed() { 0.0 } else { @time_calm + seconds }
@@ -75,6 +101,20 @@ pub fn Yak.advance(
     :walking | :shuffling | :stretching => @go_forward(edit crossing, shake, mood)
     :backing => @go_backward(edit crossing, shake)
     :bracing | :kneeling | :waiting | :queueing | :pondering => @become(mood)
+  }
+}
+
+// Which leg a yak may try to move each way, and how much shake it will put up with.
+spec fn may_try(who: Who, crossing: Crossing, leg: Leg, intent: Intent) -> Bool {
+  stance = crossing.yaks[Int(who)]
+  match intent.heading {
+    :forward => is_trailing(stance, leg) and intent.tolerance == who.tolerance
+    :backward => is_leading(stance, leg) and intent.tolerance == who.tolerance
+    :either => {
+      stance.raised == leg
+        and not crossing.has_plank(stance.plank(leg))
+        and intent.tolerance == Int.max_value()
+    }
   }
 }
 
@@ -177,10 +217,13 @@ fn Yak.begin_step(
 }
 
 fn Yak.continue_step(edit self, edit crossing: Crossing, shake: Shake, seconds: F64) {
+  claim every leg: Leg { crossing.has_plank(crossing.yaks[@number()].plank(leg)) }
+
   leg = crossing.yaks[@number()].raised else return
 
   // If its plank has been snatched away, the hoof has to come down somewhere, however shaky.
   if not crossing.has_plank(crossing.yaks[@number()].plank(leg)) {
+    proof no_hoof_is_stranded(crossing, @number(), leg, other_of_pair(leg))
     anywhere = Intent { heading: :either, stride: 0, tolerance: Int.max_value() }
     @begin_step(edit crossing, shake, leg, anywhere, 2.0)
   }

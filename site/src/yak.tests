@@ -20,6 +20,37 @@ fn Trial.moods(edit self, seconds: Int, level: Int, leader: Leader? = none) -> L
   moods
 }
 
+fn Trial.stance(self) -> Stance { @crossing.yaks[0] }
+
+// Puts a walking Pema's hooves on these planks, which are in the order of `Leg`.
+fn standing_on(planks: [Int; 4]) -> Trial {
+  var trial = Trial { yak: Yak(:pema), crossing: Crossing() }
+  trial.crossing.join(Who.pema.reach, 0)
+  one_plank = Intent { heading: :forward, stride: 1, tolerance: 0 }
+  for _ in 0..70 {
+    for leg in Leg.all {
+      if trial.stance().plank(leg) == planks[Int(leg)] { continue }
+      _ = trial.crossing.step(0, leg, one_plank, Shake {})
+      _ = trial.crossing.land(0)
+    }
+  }
+
+  expect Leg.all.map(leg => trial.stance().plank(leg)) == planks
+  trial
+}
+
+// The planks from `first` on have these levels, and the rest are still.
+fn shaking(first: Int, levels: [Int]) -> Shake {
+  Shake { of_planks: List.filled_by(64, plank => levels.get(plank - first) else 0) }
+}
+
+// The leg that's raised a moment later, and the plank that it's heading for.
+fn Trial.aim(edit self, shake: Shake, leader: Leader? = none) -> (Leg, Int)? {
+  @yak.advance(edit @crossing, shake, leader, 0.01)
+  leg = try @stance().raised
+  (leg, @stance().plank(leg))
+}
+
 test "the harder the deck shakes, the more a yak does about it" {
   var trial = Trial()
   expect trial.moods(3, 3) == [:walking]
@@ -78,4 +109,55 @@ test "a hoof whose plank is snatched away comes down on another, even in a storm
   _ = trial.moods(2, 99)
   stance = trial.crossing.yaks[0]
   expect stance.raised is none and stance.plank(:near_fore) == snatched - 1
+}
+
+test "a hoof whose plank is snatched away takes the steadiest other one, ahead or behind" {
+  // These are for the planks 11 to 15, which it can reach. A tie goes to one beside the gap.
+  (levels, plank) = each(
+    ([4, 5, 5, 0, 5], 11),
+    ([5, 5, 5, 0, 4], 15),
+    ([99, 98, 99, 0, 99], 12),
+    ([4, 4, 4, 0, 5], 13),
+    ([4, 4, 5, 0, 4], 15),
+  )
+  var trial = standing_on([12, 16, 12, 16])
+  expect trial.aim(Shake {}) == (Leg.near_hind, 14)
+  trial.crossing.lift_out(14)
+  expect trial.aim(shaking(11, levels)) == (Leg.near_hind, plank)
+}
+
+test "a yak that's backing up takes the steadiest plank behind its leading leg" {
+  // These are for the planks 14 to 16. A tie goes to her stride of two.
+  (levels, plank) = each(([1, 2, 2], 14), ([2, 2, 1], 16), ([2, 2, 2], 15), ([6, 7, 7], 14))
+  var trial = standing_on([11, 17, 11, 17])
+  ahead = Leader { distance: 8, mood: :backing }
+  expect trial.aim(shaking(14, levels), leader: ahead) == (Leg.near_fore, plank)
+  expect trial.yak.mood == :backing
+}
+
+test "a yak waits if its trailing leg has no plank, though another leg could step" {
+  var trial = standing_on([10, 17, 10, 14]), shake = Shake {}
+  if each(true, false) {
+    for plank in 11..=13 { trial.crossing.lift_out(plank) }
+  } else {
+    shake = shaking(11, [7, 7, 7])
+  }
+
+  expect trial.crossing.planks_within_reach(0, :far_fore, :forward) == [15, 16, 17]
+  expect trial.aim(shake) is none and trial.yak.mood == :waiting
+  trial.crossing.put_back(13)
+  expect trial.aim(shaking(11, [7, 7, 6])) == (Leg.near_hind, 13)
+}
+
+test "a yak stops backing up if its leading leg has no plank, though another leg could step" {
+  var trial = standing_on([12, 17, 12, 17]), shake = Shake {}
+  if each(true, false) {
+    for plank in 14..=16 { trial.crossing.lift_out(plank) }
+  } else {
+    shake = shaking(14, [7, 7, 7])
+  }
+
+  expect trial.crossing.planks_within_reach(0, :near_hind, :backward) == [10, 11]
+  expect trial.aim(shake, leader: Leader { distance: 8, mood: :backing }) is none
+  expect trial.yak.mood == :pondering
 }
