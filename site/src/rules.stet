@@ -55,6 +55,10 @@ pub spec fn is_clear_of(stance: Stance, plank: Int) -> Bool {
   every leg: Leg { (plank - stance.plank(leg)).abs() >= 6 }
 }
 
+pub spec fn stands_firm(stance: Stance, shake: Shake, tolerance: Int) -> Bool {
+  stance.raised is none and every leg: Leg { shake.at(stance.plank(leg)) <= tolerance }
+}
+
 // No hoof is further behind its place under the body.
 pub spec fn is_trailing(stance: Stance, leg: Leg) -> Bool {
   every other: Leg { progress(stance, leg) <= progress(stance, other) }

@@ -162,3 +162,21 @@ test "after any mischief, a mended bridge gets every yak walking again" (
 
   expect stalled.is_empty()
 }
+
+test "as waves meet the caravan, no yak lifts a hoof while it stands on more than it tolerates" {
+  var world = under_way(), steps = 0
+  for frame in 0..1800 {
+    if frame % 450 == 0 { world.deck.thump(58, 620.0) }
+    before = copy world
+    world.tick(longest_tick)
+    for who in Who.all {
+      leg = world.stance(who).raised else continue
+      stood = before.stance(who)
+      if world.stance(who).plank(leg) == stood.plank(leg) { continue }
+      expect Leg.all.all(other => before.shake.at(stood.plank(other)) <= who.tolerance)
+      steps += 1
+    }
+  }
+
+  expect steps > 100
+}

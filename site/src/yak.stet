@@ -4,7 +4,9 @@ import ./crossing { Crossing, Intent, clearance, differ_only_in_hooves_of, no_ho
 import ./deck { plank_width, plank_x }
 import ./geometry { mix }
 import ./herd { Mood, Who }
-import ./rules { is_in_reach, is_leading, is_trailing, none_is_steadier, other_of_pair }
+import ./rules {
+  is_in_reach, is_leading, is_trailing, none_is_steadier, other_of_pair, stands_firm,
+}
 import ./stance { Leg, Stance }
 import ./steadiness { Shake }
 
@@ -71,6 +73,11 @@ pub fn Yak.advance(
     yak == me and judged == shake and may_try(old @who, bridge, leg, intent)
   }
 
+  // It never lifts a hoof while it stands on more shake than it tolerates.
+  claim before Crossing.step(bridge, _, _, intent, _) {
+    intent.heading == :either or stands_firm(bridge.yaks[me], shake, old @who.tolerance)
+  }
+
   claim never uses Crossing.rejoin
 
   // A hoof whose plank was snatched has been given another.
@@ -88,11 +95,11 @@ pub fn Yak.advance(
     }
   }
 
+  // A hoof lands first, so that the yak feels that plank before it lifts another.
+  @continue_step(edit crossing, shake, seconds)
   @unease = shake_underfoot(crossing.yaks[@number()], shake)
   @time_in_mood += seconds
   @time_calm = if @is_alarmed() { 0.0 } else { @time_calm + seconds }
-
-  @continue_step(edit crossing, shake, seconds)
   if @swing is not none { return }
 
   @options.clear()

@@ -161,3 +161,11 @@ test "a yak stops backing up if its leading leg has no plank, though another leg
   expect trial.aim(shake, leader: Leader { distance: 8, mood: :backing }) is none
   expect trial.yak.mood == :pondering
 }
+
+test "a yak feels the plank that it has just landed on, before it lifts another hoof" {
+  (level, mood) = each((3, Mood.walking), (4, Mood.shuffling), (7, Mood.bracing))
+  var trial = standing_on([12, 16, 12, 16])
+  expect trial.aim(Shake {}) == (Leg.near_hind, 14)
+  while trial.stance().raised == :near_hind { _ = trial.aim(shaking(14, [level])) }
+  expect trial.yak.mood == mood
+}
