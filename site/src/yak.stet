@@ -83,6 +83,15 @@ pub fn Yak.advance(
   // A hoof whose plank was snatched has been given another.
   claim every leg: Leg { crossing.has_plank(crossing.yaks[me].plank(leg)) }
 
+  // With nothing to alarm it or hold it up, it does try a step: forward, or backward once it has
+  // waited four seconds.
+  spec has_waited = old @mood == :waiting and old @time_in_mood + seconds > 4.0
+  claim if (old self).is_free_to_step(old crossing.yaks[me], shake, leader) {
+    any Crossing.step(_, _, _, intent, _) returned _ {
+      intent.heading == if has_waited { :backward } else { :forward }
+    }
+  }
+
   // It waits just when it has tried its trailing leg in vain. It doesn't then try another.
   claim every Crossing.step(_, _, _, intent, _) returned chosen {
     if intent.heading == :forward { (@mood == :waiting) == (chosen is none) }
@@ -123,6 +132,13 @@ spec fn may_try(who: Who, crossing: Crossing, leg: Leg, intent: Intent) -> Bool 
         and intent.tolerance == Int.max_value()
     }
   }
+}
+
+spec fn Yak.is_free_to_step(self, stance: Stance, shake: Shake, leader: Leader?) -> Bool {
+  @mood is :walking | :shuffling | :stretching | :waiting
+    and @swing is none
+    and stands_firm(stance, shake, @who.tolerance)
+    and if leader is some(ahead) { ahead.distance >= 9 }
 }
 
 fn shake_underfoot(stance: Stance, shake: Shake) -> Int {

@@ -51,6 +51,23 @@ fn Trial.aim(edit self, shake: Shake, leader: Leader? = none) -> (Leg, Int)? {
   (leg, @stance().plank(leg))
 }
 
+// The mood that comes next, and after how many seconds, to the nearest tenth.
+fn Trial.next_mood(
+  edit self,
+  shake: Shake,
+  tick: F64 = 0.01,
+  leader: Leader? = none,
+) -> (Mood, F64) {
+  first = @yak.mood
+  var seconds = 0.0
+  while @yak.mood == first and seconds < 20.0 {
+    @yak.advance(edit @crossing, shake, leader, tick)
+    seconds += tick
+  }
+
+  (@yak.mood, (seconds * 10.0).round() / 10.0)
+}
+
 test "the harder the deck shakes, the more a yak does about it" {
   var trial = Trial()
   expect trial.moods(3, 3) == [:walking]
@@ -77,6 +94,69 @@ test "at a wide gap a yak waits and backs up, and it goes on once there's a plan
   expect trial.crossing.yaks[0].front() <= 13
   trial.crossing.put_back(17)
   expect trial.moods(20, 0) == [:pondering, :walking, :stretching, :walking]
+}
+
+test "a yak waits four seconds each time, then backs up, ponders and tries again" {
+  tick = each(1.0 / 60.0, 1.0 / 144.0)
+  var trial = standing_on([12, 15, 12, 15]), shake = Shake {}
+  if each(true, false) {
+    for plank in 16..=18 { trial.crossing.lift_out(plank) }
+  } else {
+    shake = shaking(16, [7, 7, 7])
+  }
+
+  for _ in 0..2 {
+    for _ in 0..3 {
+      if trial.yak.mood != :waiting { _ = trial.next_mood(shake, tick: tick) }
+    }
+
+    expect trial.yak.mood == :waiting and trial.stance().front() == 15
+    expect trial.next_mood(shake, tick: tick) == (Mood.backing, 4.0)
+
+    // She finishes the step that she's taking, and ends up at least a stride from the edge.
+    (mood, seconds) = trial.next_mood(shake, tick: tick)
+    expect mood == :pondering and 3.2 <= seconds <= 3.7 and trial.stance().front() <= 13
+    expect trial.next_mood(shake, tick: tick) == (Mood.walking, 3.0)
+  }
+}
+
+test "a yak kneels only if a hard shake lasts, and gets up a while after it stops" {
+  storm = Shake { of_planks: List.filled(64, 13) }
+  var trial = standing_on([12, 16, 12, 16])
+  expect trial.moods(1, 99) == [:walking, :bracing]
+  expect trial.next_mood(Shake {}) == (Mood.walking, 0.7)
+  expect trial.next_mood(storm).0 == :bracing
+  expect trial.next_mood(storm) == (Mood.kneeling, 1.2)
+  expect trial.moods(5, 7) == [:kneeling]
+  expect trial.next_mood(Shake {}) == (Mood.bracing, 1.2)
+  expect trial.next_mood(Shake {}) == (Mood.walking, 0.7)
+}
+
+test "the wobble underfoot is the most under any hoof that's down" {
+  var trial = standing_on([11, 16, 12, 17])
+  (plank, unease) = each((11, 7), (16, 7), (12, 7), (17, 7), (10, 0), (14, 0), (18, 0))
+  _ = trial.aim(shaking(plank, [7]))
+  expect trial.yak.unease == unease
+}
+
+test "a hoof in the air feels nothing" {
+  var trial = standing_on([12, 16, 12, 16])
+  expect trial.aim(Shake {}) == (Leg.near_hind, 14)
+  expect trial.aim(shaking(14, [99])) == (Leg.near_hind, 14) and trial.yak.unease == 0
+}
+
+test "among equal planks, a shuffle is one plank, a walk is two and a stretch is her whole reach" {
+  (level, gap, mood, plank) = each(
+    (4, 40, Mood.shuffling, 13),
+    (3, 18, Mood.walking, 14),
+    (3, 11, Mood.walking, 14),
+    (3, 17, Mood.stretching, 15),
+    (4, 13, Mood.stretching, 15),
+  )
+  var trial = standing_on([12, 16, 12, 16])
+  trial.crossing.lift_out(gap)
+  expect trial.aim(Shake { of_planks: List.filled(64, level) }) == (Leg.near_hind, plank)
+  expect trial.yak.mood == mood
 }
 
 test "a yak that's marooned isn't said to be backing up while it stands still" {
