@@ -3,11 +3,19 @@ import widgets/toasts
 import widgets/tooltips
 import ./chimes { Chimes, WebChimes }
 import ./controls { Controls }
+import ./crossing { Crossing }
 import ./footing
 import ./keys
 import ./play
 import ./roster { Roster }
 import ./stage { Stage }
+import ./world { World }
+import ./yak { Yak }
+
+// No handler can move a hoof except by way of the functions whose claims say how.
+claim never uses Crossing.step except [Yak.advance]
+claim never uses Yak.advance except [World.tick]
+claim never uses Crossing.rejoin except [World.tick]
 
 with Chimes = WebChimes {}
 

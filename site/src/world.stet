@@ -24,6 +24,8 @@ pub type World {
   bodies: List<Body>,
   laps: Int = 0,
 }
+  claim @yaks.size == Who.all.size and @crossing.yaks.size == Who.all.size
+  claim every i, yak in @yaks { Int(yak.who) == i and yak.agrees_with(@crossing.yaks[i]) }
 
 // The caravan starts on the near bank, with its leader about to step onto the bridge.
 pub fn World.new() -> World {
@@ -65,6 +67,16 @@ pub fn World.advance(edit self, seconds: F64) {
 }
 
 fn World.tick(edit self, seconds: F64) {
+  // The yaks judge the planks by the deck's shake at the end of the tick before.
+  claim before Crossing.step(_, _, _, _, judged) { judged == old @shake }
+  claim @shake == @deck.shake()
+
+  // No plank comes or goes by itself, and no yak is whisked away before it has crossed.
+  claim every plank: Int { @crossing.has_plank(plank) == old @crossing.has_plank(plank) }
+  claim before Crossing.rejoin(crossing, yak, _) {
+    every leg: Leg { crossing.yaks[yak].plank(leg) >= span }
+  }
+
   for who in Who.all {
     leader = @leader_of(who)
     @yaks[Int(who)].advance(edit @crossing, @shake, leader, seconds)

@@ -50,6 +50,16 @@ pub fn Yak.new(who: Who) -> Yak { Yak { who } }
 // Its place in the crossing's list.
 fn Yak.number(self) -> Int { Int(@who) }
 
+// Its legs are its own size, a hoof is seen in the air just when one is raised, and a yak that has
+// stopped has all four down.
+pub spec fn Yak.agrees_with(self, stance: Stance) -> Bool {
+  stance.reach == @who.reach
+    and (@swing is none) == (stance.raised is none)
+    and if @mood is :bracing | :kneeling | :waiting | :queueing | :pondering {
+      stance.raised is none
+    }
+}
+
 pub fn Yak.hoof_x(self, stance: Stance, leg: Leg) -> F64 {
   if stance.raised == leg and @swing is some(swing) {
     swing.x()
@@ -65,7 +75,10 @@ pub fn Yak.advance(
   leader: Leader?,
   seconds: F64,
 ) {
+  proved require 0 <= @number() < crossing.yaks.size and @agrees_with(crossing.yaks[@number()])
+
   spec me = Int(old @who)
+  claim @agrees_with(crossing.yaks[me])
   claim @who == old @who and differ_only_in_hooves_of(me, crossing, old crossing)
 
   // The crossing's choice of plank is only as good as what it's asked.
@@ -97,7 +110,7 @@ pub fn Yak.advance(
     if intent.heading == :forward { (@mood == :waiting) == (chosen is none) }
   }
 
-  claim if @mood == :waiting and @swing is none {
+  claim if @mood == :waiting {
     any leg: Leg {
       is_trailing(crossing.yaks[me], leg)
         and none_is_steadier(crossing, me, leg, :forward, shake, @who.tolerance + 1)
@@ -136,7 +149,6 @@ spec fn may_try(who: Who, crossing: Crossing, leg: Leg, intent: Intent) -> Bool 
 
 spec fn Yak.is_free_to_step(self, stance: Stance, shake: Shake, leader: Leader?) -> Bool {
   @mood is :walking | :shuffling | :stretching | :waiting
-    and @swing is none
     and stands_firm(stance, shake, @who.tolerance)
     and if leader is some(ahead) { ahead.distance >= 9 }
 }
