@@ -35,6 +35,24 @@ test "a crossing is counted once all four hooves are on the far bank" {
   expect hooves_down(tab, :pema).any(hoof => hoof.x < 1340.0)
 }
 
+test "a yak at a wide gap is shown waiting for four seconds, and then backing up" {
+  set_time_limit(120s)
+  tab = open_page()
+  tab.focus(css("#stage"))
+  for _ in 0..4 { tab.press("right") }
+  for _ in 0..2 {
+    tab.press("right")
+    tab.press("enter")
+  }
+
+  expect tab.count(css(".plank.out")) == 2
+  expect becomes_true(9s, () => tab.texts(css("#bubble-momo")) == ["Waiting"])
+  wait(3700ms)
+  expect tab.texts(css("#bubble-momo")) == ["Waiting"]
+  wait(500ms)
+  expect tab.texts(css("#bubble-momo")) == ["Backing up"]
+}
+
 test "no run of presses breaks the page" {
   set_time_limit(120s)
   tab = open_page()

@@ -1,3 +1,4 @@
+import ./crossing { Heading }
 import ./deck { Percent }
 import ./herd { Mood }
 
@@ -84,6 +85,43 @@ test "on a heaving deck, each step goes to the steadiest of the planks on offer"
   }
 
   expect real_choices > 50
+}
+
+test "on a heaving deck, a step back and a snatched hoof go to the steadiest plank too" {
+  set_time_limit(120s)
+  var world = under_way(), real_choices = List<Heading>()
+  for frame in 0..5400 {
+    if frame % 200 == 0 { world.deck.thump(12, 300.0) }
+    if frame % 90 == 0 {
+      world.mend()
+      for plank in 40..44 { try_to_lift(edit world, plank) }
+      for who in Who.all { commit(edit world, :snatch(who)) }
+    }
+
+    before = copy world
+    world.tick(longest_tick)
+    for yak in world.yaks {
+      leg = world.stance(yak.who).raised else continue
+      (from, chosen) = (before.stance(yak.who).plank(leg), world.stance(yak.who).plank(leg))
+      heading: Heading = if not world.crossing.has_plank(from) {
+        :either
+      } else if chosen < from {
+        :backward
+      } else {
+        continue
+      }
+
+      felt = before.deck.shake()
+      expect yak.options.has(chosen)
+        and (heading == :either or felt.at(chosen) <= yak.who.tolerance)
+      expect yak.options.all(plank => felt.at(chosen) <= felt.at(plank))
+      if yak.options.any(plank => felt.at(chosen) < felt.at(plank)) { real_choices.push(heading) }
+    }
+  }
+
+  for heading in [Heading.backward, :either] {
+    expect real_choices.count(choice => choice == heading) > 10
+  }
 }
 
 test "a kneeling yak is low on the deck" {

@@ -86,6 +86,35 @@ test "a yak stretches over a narrow gap" {
   expect trial.moods(20, 0) == [:walking, :stretching, :walking]
 }
 
+// Moving only the trailing leg mustn't strand a yak that some other order of legs would get across.
+test "each yak gets as far as the first gap that's as wide as its reach" (
+  who: Who,
+  is_out: [Bool; 16],
+  levels: [u8; 16],
+) {
+  var yak = Yak(who), crossing = Crossing()
+  for member in Who.all { crossing.join(member.reach, 0) }
+  for ahead in 0..Int(who) { crossing.rejoin(ahead, 0) }
+  var edge: Int? = none, width = 0
+  for plank in 0..16 {
+    if is_out[plank] { crossing.lift_out(plank) }
+    width = if is_out[plank] { width + 1 } else { 0 }
+    if width == who.reach and edge is none { edge = plank - width }
+  }
+
+  shake = Shake { of_planks: levels.map(level => Int(level) % (who.tolerance + 1)) }
+  for _ in 0..200 {
+    yak.advance(edit crossing, shake, none, 1.0)
+    if yak.mood == :waiting { break }
+  }
+
+  stance = crossing.yaks[Int(who)]
+  match edge {
+    some(plank) => expect yak.mood == :waiting and stance.front() == plank
+    none => expect yak.mood == :walking and stance.back() >= 16
+  }
+}
+
 test "at a wide gap a yak waits and backs up, and it goes on once there's a plank" {
   var trial = Trial()
   for plank in 16..19 { trial.crossing.lift_out(plank) }
