@@ -1,5 +1,6 @@
 import test_tabs { css, wait }
 import ./geometry { Point }
+import ./herd { Who }
 import ./reading { click_at, hooves_down, open_page, plank_point, point_to, position }
 
 with test_tabs
@@ -15,13 +16,21 @@ test "a click lifts a plank onto the pile, and another puts it back" {
   expect tab.count(css(".plank.out, .spare")) == 0
 }
 
-test "a plank with a hoof on it stays, and the page says whose it is" {
+test "putting one plank back leaves another out" {
   tab = open_page()
   tab.click("Pause")
-  for hoof in hooves_down(tab, :momo) { click_at(tab, hoof) }
+  for plank in [41, 43, 41] { click_at(tab, plank_point(tab, plank)) }
+  expect tab.count(css(".plank.out")) == 1 and tab.attribute(css(".plank.out"), "id") == "plank-43"
+}
+
+test "a plank with a hoof on it stays, and the page says whose it is" {
+  (who, name) = each((Who.momo, "Momo"), (Who.norbu, "Norbu"))
+  tab = open_page()
+  tab.click("Pause")
+  for hoof in hooves_down(tab, who) { click_at(tab, hoof) }
   expect tab.count(css(".plank.out")) == 0
-  expect tab.texts(css(".marker")) == ["Momo is on it"]
-  expect tab.is_visible("Momo has a hoof on that plank.") and tab.count(css(".toast")) == 1
+  expect tab.texts(css(".marker")) == ["{name} is on it"]
+  expect tab.is_visible("{name} has a hoof on that plank.") and tab.count(css(".toast")) == 1
 }
 
 test "nothing is lifted by a click on the sky or the boardwalk, or by a tug that returns" {

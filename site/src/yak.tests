@@ -20,23 +20,35 @@ fn Trial.moods(edit self, seconds: Int, level: Int, leader: Leader? = none) -> L
   moods
 }
 
-fn Trial.stance(self) -> Stance { @crossing.yaks[0] }
+fn Trial.stance(self) -> Stance { @crossing.yaks[Int(@yak.who)] }
 
-// Puts a walking Pema's hooves on these planks, which are in the order of `Leg`.
-fn standing_on(planks: [Int; 4]) -> Trial {
-  var trial = Trial { yak: Yak(:pema), crossing: Crossing() }
-  trial.crossing.join(Who.pema.reach, 0)
+// This yak is on the near bank, and the others stand behind it.
+fn first_in_line(who: Who) -> Trial {
+  var crossing = Crossing()
+  for member in Who.all { crossing.join(member.reach, 0) }
+  for ahead in 0..Int(who) { crossing.rejoin(ahead, 0) }
+  Trial { yak: Yak(who), crossing }
+}
+
+// Puts a walking yak's hooves on these planks, which are in the order of `Leg`.
+fn standing_on(planks: [Int; 4], who: Who = :pema) -> Trial {
+  var trial = first_in_line(who)
   one_plank = Intent { heading: :forward, stride: 1, tolerance: 0 }
   for _ in 0..70 {
     for leg in Leg.all {
       if trial.stance().plank(leg) == planks[Int(leg)] { continue }
-      _ = trial.crossing.step(0, leg, one_plank, Shake {})
-      _ = trial.crossing.land(0)
+      _ = trial.crossing.step(Int(who), leg, one_plank, Shake {})
+      _ = trial.crossing.land(Int(who))
     }
   }
 
   expect Leg.all.map(leg => trial.stance().plank(leg)) == planks
   trial
+}
+
+fn standing_square(who: Who, rump: Int) -> Trial {
+  shoulder = rump + who.reach + 1
+  standing_on([rump, shoulder, rump, shoulder], who: who)
 }
 
 // The planks from `first` on have these levels, and the rest are still.
@@ -80,6 +92,40 @@ test "the harder the deck shakes, the more a yak does about it" {
   expect trial.moods(3, 0) == [:kneeling, :bracing, :walking]
 }
 
+test "each yak shuffles, braces and kneels by its own tolerance" {
+  // These are the least levels at which it does each.
+  (who, shuffle, brace, kneel) =
+    each((Who.momo, 3, 5, 9), (Who.norbu, 6, 12, 23), (Who.dolma, 2, 3, 5), (Who.tashi, 5, 9, 17))
+  var trial = standing_square(who, 12)
+  expect trial.moods(3, shuffle - 1) == [:walking]
+  expect trial.moods(3, shuffle) == [:walking, :shuffling]
+  expect trial.moods(3, brace - 1) == [:shuffling]
+  expect trial.moods(3, brace) == [:shuffling, :bracing]
+  expect trial.moods(3, kneel - 1) == [:bracing]
+  expect trial.moods(3, kneel) == [:bracing, :kneeling]
+}
+
+test "among equal planks, each yak takes its own stride either way, and stretches by its own reach" {
+  (who, stride, reach) = each((Who.momo, 2, 2), (Who.norbu, 3, 4))
+  shoulder = 13 + reach
+  var walker = standing_square(who, 12)
+  expect walker.aim(Shake {}) == (Leg.near_hind, 12 + stride)
+
+  var backer = standing_square(who, 12)
+  expect backer.aim(Shake {}, leader: Leader { distance: 8, mood: :backing })
+    == (Leg.near_hind, 12 - stride)
+
+  var stretcher = standing_square(who, 12)
+  stretcher.crossing.lift_out(shoulder + 1)
+  expect stretcher.aim(Shake {}) == (Leg.near_hind, 12 + reach)
+}
+
+test "a yak has planks on offer while it waits, and none while it braces" {
+  var trial = standing_on([12, 16, 12, 16])
+  expect trial.aim(shaking(13, [7, 7, 7])) is none and trial.yak.options == [13, 14, 15]
+  expect trial.moods(1, 7) == [:waiting, :bracing] and trial.yak.options.is_empty()
+}
+
 test "a yak stretches over a narrow gap" {
   var trial = Trial()
   for plank in 20..22 { trial.crossing.lift_out(plank) }
@@ -92,26 +138,23 @@ test "each yak gets as far as the first gap that's as wide as its reach" (
   is_out: [Bool; 16],
   levels: [u8; 16],
 ) {
-  var yak = Yak(who), crossing = Crossing()
-  for member in Who.all { crossing.join(member.reach, 0) }
-  for ahead in 0..Int(who) { crossing.rejoin(ahead, 0) }
+  var trial = first_in_line(who)
   var edge: Int? = none, width = 0
   for plank in 0..16 {
-    if is_out[plank] { crossing.lift_out(plank) }
+    if is_out[plank] { trial.crossing.lift_out(plank) }
     width = if is_out[plank] { width + 1 } else { 0 }
     if width == who.reach and edge is none { edge = plank - width }
   }
 
   shake = Shake { of_planks: levels.map(level => Int(level) % (who.tolerance + 1)) }
   for _ in 0..200 {
-    yak.advance(edit crossing, shake, none, 1.0)
-    if yak.mood == :waiting { break }
+    trial.yak.advance(edit trial.crossing, shake, none, 1.0)
+    if trial.yak.mood == :waiting { break }
   }
 
-  stance = crossing.yaks[Int(who)]
   match edge {
-    some(plank) => expect yak.mood == :waiting and stance.front() == plank
-    none => expect yak.mood == :walking and stance.back() >= 16
+    some(plank) => expect trial.yak.mood == :waiting and trial.stance().front() == plank
+    none => expect trial.yak.mood == :walking and trial.stance().back() >= 16
   }
 }
 
@@ -205,6 +248,13 @@ test "a yak keeps its distance, and makes room for one that's backing up" {
   var trial = Trial()
   expect trial.moods(9, 0, leader: Leader { distance: 8, mood: :waiting }) == [:walking, :queueing]
   expect trial.moods(1, 0, leader: Leader { distance: 8, mood: :backing }) == [:queueing, :backing]
+}
+
+test "a yak that has stopped in line doesn't start again at once" {
+  var trial = standing_on([12, 16, 12, 16])
+  expect trial.aim(Shake {}, leader: Leader { distance: 8, mood: :walking }) is none
+  expect trial.next_mood(Shake {}, leader: Leader { distance: 9, mood: :walking })
+    == (Mood.walking, 1.0)
 }
 
 test "a hoof whose plank is snatched away comes down on another, even in a storm" {
