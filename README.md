@@ -20,23 +20,26 @@ To run it you need Node 22.15 or later, and to test it, Chromium too.
 ## The rules
 
 1. A yak always has at least three hooves on planks.
-2. It steps to the steadiest plank within reach, and waits if there's none.
+2. It steps to the steadiest plank within reach of the leg whose turn it is, and waits if there's none.
 3. A plank with a hoof on it can't be removed.
 
 Where the brief was silent, the page decides as follows.
 
 - A plank is *within reach* if it's in the bridge, lies the way that the yak is going, is no more than
   two to four planks from the hoof (by the yak's size), leaves all four hooves under one body, and
-  doesn't crowd another yak.
+  is at least six planks from every other yak's hooves.
 - A yak tries one leg for each step: its *trailing* leg, the one furthest behind its place under the
-  body. If that has no plank it waits, even when another leg could step. Going backward it tries only
-  its leading leg, and stops to ponder if that has none.
+  body, with ties going to the near hind, near fore, far hind and far fore in that order. If that leg
+  has no plank it waits, even when another could step. Going backward it tries only its leading leg,
+  and stops to ponder if that has none.
 - A plank is *steadier* the less it has moved lately, and a very steep one is unsteady too. That's
   counted in whole points, and a tie goes to the stride that the yak likes.
 - A yak also waits if even the steadiest plank is past its own tolerance. After four seconds it backs
   up, ponders, and tries again.
 - By the wobble underfoot, a yak shuffles past half its tolerance and braces past all of it. If it's
-  still getting more than twice that a moment later, it kneels.
+  still getting more than twice that a moment later, it kneels. Over a gap it stretches, and doesn't
+  shuffle.
+- A yak stops in line when it's less than nine planks behind another, and backs up if that one does.
 - A hoof in the air isn't on a plank yet. If you take the one that it's heading for, it comes down on
   the steadiest other one in either direction, however shaky.
 - The boardwalks on the banks are planks that are nailed down. A yak that has crossed comes round
@@ -45,25 +48,52 @@ Where the brief was silent, the page decides as follows.
 ## What's proved
 
 These hold for every arrangement of planks and yaks, for calls that return. Nothing is proved about
-panics.
+panics: indexes and sums are checked as the page runs. The claims take "within reach" and "trailing"
+from rules.stet, which says them apart from the code.
 
-- Every yak has at least three hooves down, and every hoof that's down has a plank under it.
-- Lifting a plank succeeds just when it's one of the bridge's, is still in, and has no hoof on it. It
-  changes no other plank, and no hoof.
-- Given a leg, a heading, a tolerance and each plank's shake, a step goes to a plank within reach that
-  no other in reach beats. It's refused, and nothing changes, just when none in reach is tolerable.
-  Working out the shake, and choosing those inputs, are only tested.
-- No step aims at a gap, goes further than the yak's reach, or moves its other hooves.
-- A raised hoof always has a plank within reach to come down on.
+Hooves and planks:
+
+- Every yak has at least three hooves down, and every hoof that's down has a plank under it. One that's
+  bracing, kneeling, waiting, in line or pondering has all four down.
 - Two yaks' hooves are always at least six planks apart, and a yak's hind hooves stay behind its fore
   hooves.
+- Lifting a plank succeeds just when it's one of the bridge's, is still in, and has no hoof on it.
+  Lifting one or putting it back changes just that plank, and mending puts them all back. None of these
+  moves a hoof. Which of them a tap or a key asks for is only tested.
+- Raising a hoof, landing it and coming round again change no plank and no other yak. A yak comes
+  round only from the far bank, and to the near bank, behind all the others.
+
+Steps:
+
+- Every step goes to a plank within reach that no other in reach beats, whether it's forward, backward
+  or after a snatch. A tie goes to the plank nearest the stride that's asked for. Which stride a yak
+  asks for is only tested.
+- No step aims at a gap, goes further than the yak's reach, or moves its other hooves.
+- Going forward a yak tries only a trailing leg, and going backward only a leading one. Its other three
+  hooves never shorten that leg's reach.
+- It never lifts a hoof while it stands on a plank that's past its tolerance, or toward one that is.
+- It's waiting only if a trailing leg has no tolerable plank in reach, and it always waits when it has
+  tried one in vain.
+- A yak that's going forward or waiting does try a step, if its four hooves are on tolerable planks and
+  it isn't told of a yak less than nine planks ahead. That step is backward just when its own clock says
+  that it has waited over four seconds.
+- A hoof whose plank is snatched is given another on the next tick, from either direction and however
+  shaky.
+- The shake that the yaks judge is what the deck gave at the end of the tick before, or none on the very
+  first. Working it out is only tested.
+
+The compiler also checks that the page can't start a step, or bring a yak round, by any other route.
 
 ## What's only tested
 
-The deck's dips and waves, the moods, which gaps each yak can clear, and that the caravan gets going
-again after mischief. So is everything on the page: that hooves are drawn on their planks, the cards,
-the count of crossings, the overlay, the gestures and the keys. The tests check when bells ring, but
-nobody has listened to them.
+- The deck's dips and waves, and how a plank's speed and slope become points of shake.
+- When a yak shuffles, stretches, braces, kneels, stops in line or ponders, and how long each mood
+  lasts, including that its clock makes the wait four seconds on the page.
+- Which yak is seen to be ahead, and which of two legs that trail equally is tried.
+- That things get anywhere: a raised hoof lands, each yak clears any row of gaps that are narrower than
+  its reach, it comes round after crossing, and the caravan gets going again after mischief.
+- Everything on the page: that hooves are drawn on their planks, the cards, the count of crossings, the
+  overlay, the gestures and the keys. The tests check when bells ring, but nobody has listened to them.
 
 ## The code
 
@@ -71,8 +101,10 @@ It's all in site/src.
 
 | Part | Files |
 |-|-|
+| The words that the claims use | rules |
 | The proved rules | stance, steadiness, crossing |
-| The simulation, as plain values | deck, herd, yak, body, world |
+| What each yak decides, and the tick, which are partly proved | yak, world |
+| The rest of the simulation, as plain values | deck, herd, body |
 | Where things are drawn | geometry, pose, rigging, camera |
 | The page's state and input | play, hand, marker, keys |
 | The picture | stage, scenery, bridge, figure, loads, footing |

@@ -91,6 +91,7 @@ pub fn Yak.advance(
     intent.heading == :either or stands_firm(bridge.yaks[me], shake, old @who.tolerance)
   }
 
+  // A step is the only way that it can move a hoof.
   claim never uses Crossing.rejoin
 
   // A hoof whose plank was snatched has been given another.
