@@ -285,6 +285,15 @@ test "a hoof whose plank is snatched away takes the steadiest other one, ahead o
   expect trial.aim(shaking(11, levels)) == (Leg.near_hind, plank)
 }
 
+test "a snatched hoof still comes down within reach of the plank that it left" {
+  var trial = standing_on([12, 18, 14, 18])
+  expect trial.aim(shaking(13, [1, 1, 0])) == (Leg.near_hind, 15)
+  trial.crossing.lift_out(15)
+
+  // The planks 16 and 17 are the steadiest, but Pema's reach from 12 ends at 15.
+  expect trial.aim(shaking(12, [5, 5, 4, 0, 1, 0])) == (Leg.near_hind, 14)
+}
+
 test "a yak that's backing up takes the steadiest plank behind its leading leg" {
   // These are for the planks 14 to 16. A tie goes to her stride of two.
   (levels, plank) = each(([1, 2, 2], 14), ([2, 2, 1], 16), ([2, 2, 2], 15), ([6, 7, 7], 14))
