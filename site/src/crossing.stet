@@ -170,6 +170,8 @@ pub fn Crossing.step(edit self, yak: Int, leg: Leg, intent: Intent, shake: Shake
     other == leg or @yaks[yak].plank(other) == old @yaks[yak].plank(other)
   }
 
+  // Only landing changes where a hoof last stood, so a new aim can't lengthen its step.
+  claim every hoof: Leg { @yaks[yak].foothold(hoof) == old @yaks[yak].foothold(hoof) }
   claim differ_only_in_hooves_of(yak, self, old self)
 
   favorite = @yaks[yak].plank(leg) + intent.stride

@@ -14,19 +14,31 @@ pub table Leg | is_fore: Bool | is_near: Bool {
 pub type Reach = Int where 2 <= it <= 4
 
 // Only one leg can be raised. Its plank is the one that it's heading for.
-pub type Stance { pub readonly reach: Reach, planks: [Int; 4], pub readonly raised: Leg? = none }
+pub type Stance {
+  pub readonly reach: Reach,
+  planks: [Int; 4],
+  pub readonly raised: Leg? = none,
+  // Where each hoof stands, or last stood if it's in the air.
+  footholds: [Int; 4],
+}
   // One body can stand over all four hooves.
   claim every a: Leg {
     every b: Leg { @rump_for(a) - @rump_for(b) <= @reach }
   }
+  claim every leg: Leg { @raised == leg or @foothold(leg) == @plank(leg) }
+  // However often a hoof is turned aside in the air, it comes down within reach of where it left.
+  claim every leg: Leg { (@plank(leg) - @foothold(leg)).abs() <= @reach }
 
 // A yak that stands square, with its hind hooves on the plank `rump`.
 pub fn Stance.new(reach: Reach, rump: Int) -> Stance {
   shoulder = rump + reach + 1
-  Stance { reach, planks: [rump, shoulder, rump, shoulder] }
+  planks = [rump, shoulder, rump, shoulder]
+  Stance { reach, planks, footholds: planks }
 }
 
 pub fn Stance.plank(self, leg: Leg) -> Int { @planks[Int(leg)] }
+
+pub fn Stance.foothold(self, leg: Leg) -> Int { @footholds[Int(leg)] }
 
 pub fn Stance.is_down(self, leg: Leg) -> Bool { @raised != leg }
 
@@ -90,7 +102,10 @@ pub fn Stance.raise(edit self, leg: Leg, toward: Int) {
   @raised = leg
 }
 
-pub fn Stance.put_down(edit self) { @raised = none }
+pub fn Stance.put_down(edit self) {
+  @footholds = @planks
+  @raised = none
+}
 
 // A yak never treads on its own heels.
 pub proof fn legs_never_cross(stance: Stance, fore: Leg, hind: Leg) {
