@@ -41,7 +41,8 @@ Where the brief was silent, the page decides as follows.
   shuffle.
 - A yak stops in line when it's less than nine planks behind another, and backs up if that one does.
 - A hoof in the air isn't on a plank yet. If you take the one that it's heading for, it comes down on
-  the steadiest other one in either direction, however shaky.
+  the steadiest other one in either direction, however shaky. That has to be within reach of both the
+  plank that it left and the one that you took.
 - The boardwalks on the banks are planks that are nailed down. A yak that has crossed comes round
   again.
 
@@ -68,7 +69,8 @@ Steps:
 - Every step goes to a plank within reach that no other in reach beats, whether it's forward, backward
   or after a snatch. A tie goes to the plank nearest the stride that's asked for. Which stride a yak
   asks for is only tested.
-- No step aims at a gap, goes further than the yak's reach, or moves its other hooves.
+- No step aims at a gap or moves the yak's other hooves. A hoof comes down within the yak's reach of
+  the plank that it left, however often it's snatched on the way.
 - Going forward a yak tries only a trailing leg, and going backward only a leading one. Its other three
   hooves never shorten that leg's reach.
 - It never lifts a hoof while it stands on a plank that's past its tolerance, or toward one that is.

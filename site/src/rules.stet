@@ -33,13 +33,15 @@ pub spec fn is_in_reach(
     and every i, other in crossing.yaks { i == yak or is_clear_of(other, plank) }
 }
 
-// The other three hooves are down, and all four would still be under one body.
+// The other three hooves are down, and all four would still be under one body. A hoof in the air
+// has to reach the plank both from where it last stood and from where it's heading.
 pub spec fn leg_gets_to(stance: Stance, leg: Leg, plank: Int) -> Bool {
-  (plank - stance.plank(leg)).abs() <= stance.reach and every other: Leg {
-    if other != leg {
-      stance.raised != other and fit_one_body(stance.reach, leg, other, plank - stance.plank(other))
+  (plank - stance.plank(leg)).abs() <= stance.reach
+    and (plank - stance.foothold(leg)).abs() <= stance.reach
+    and every other: Leg {
+      lead = plank - stance.plank(other)
+      other == leg or (stance.raised != other and fit_one_body(stance.reach, leg, other, lead))
     }
-  }
 }
 
 // `lead` is how far the first leg's hoof is ahead of the other's.

@@ -1,6 +1,6 @@
 // Where one yak's hooves are, and where its legs let it put them. Places are plank numbers, which
 // rise in the direction that the caravan walks.
-import ./rules { is_leading, is_trailing, leg_gets_to }
+import ./rules { is_leading, is_trailing, leg_gets_to, other_of_pair }
 
 // The legs are listed in the order that a walking yak moves them.
 pub table Leg | is_fore: Bool | is_near: Bool {
@@ -28,6 +28,10 @@ pub type Stance {
   claim every leg: Leg { @raised == leg or @foothold(leg) == @plank(leg) }
   // However often a hoof is turned aside in the air, it comes down within reach of where it left.
   claim every leg: Leg { (@plank(leg) - @foothold(leg)).abs() <= @reach }
+  // The other hoof of its pair is within that reach, so it always has somewhere to come down.
+  claim every leg: Leg {
+    @raised != leg or (@plank(other_of_pair(leg)) - @foothold(leg)).abs() <= @reach
+  }
 
 // A yak that stands square, with its hind hooves on the plank `rump`.
 pub fn Stance.new(reach: Reach, rump: Int) -> Stance {
@@ -64,6 +68,7 @@ pub fn Stance.rump_for(self, leg: Leg) -> Int {
 pub fn Stance.can_reach(self, leg: Leg, plank: Int) -> Bool {
   here = @plank(leg)
   if plank < here - @reach or plank > here + @reach { return false }
+  if (plank - @foothold(leg)).abs() > @reach { return false }
   rump = @rump_for(leg) + (plank - here)
   Leg.all.all(other => {
     other == leg or (@is_down(other) and (rump - @rump_for(other)).abs() <= @reach)
