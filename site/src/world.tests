@@ -146,6 +146,12 @@ test "left alone, the caravan keeps crossing, and nobody is frightened" {
   expect world.crossings() == 8
 }
 
+test "the first crossing isn't counted while Pema's last hoof is still over the gorge" {
+  var world = under_way()
+  while world.crossings() == 0 { world.tick(longest_tick) }
+  expect world.pose(:pema).limbs.all(limb => limb.hoof.x > 1280.0)
+}
+
 test "a gap of two planks stops the calf, and the rest line up behind" {
   var world = World()
   for plank in 40..42 { world.lift_out(plank) }
