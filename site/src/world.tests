@@ -152,6 +152,42 @@ test "the first crossing isn't counted while Pema's last hoof is still over the 
   expect world.pose(:pema).limbs.all(limb => limb.hoof.x > 1280.0)
 }
 
+test "at every tick, the count is how often a yak has set its fourth hoof on the far bank" (
+  mischiefs: [Mischief; 6],
+) {
+  set_time_limit(120s)
+  var world = under_way(), landed = Set<(Who, Leg)>(), arrivals = 0
+  for frame in 0..3600 {
+    if frame % 60 == 0 and mischiefs.get(frame / 60) is some(mischief) {
+      commit(edit world, mischief)
+    }
+
+    if frame == 600 {
+      world.mend()
+      world.deck.let_go()
+    }
+
+    world.tick(longest_tick)
+    for who in Who.all {
+      stance = world.stance(who)
+      had_arrived = Leg.all.all(leg => landed.has((who, leg)))
+      for leg in Leg.all {
+        if stance.plank(leg) < 64 {
+          _ = landed.swap_remove((who, leg))
+        } else if stance.is_down(leg) {
+          landed.add((who, leg))
+        }
+      }
+
+      if not had_arrived and Leg.all.all(leg => landed.has((who, leg))) { arrivals += 1 }
+    }
+
+    expect world.crossings() == arrivals
+  }
+
+  expect arrivals >= 2
+}
+
 test "a gap of two planks stops the calf, and the rest line up behind" {
   var world = World()
   for plank in 40..42 { world.lift_out(plank) }
