@@ -46,7 +46,9 @@ pub fn World.body(self, who: Who) -> read Body { @bodies[Int(who)] }
 pub fn World.pose(self, who: Who) -> Pose { Pose(@body(who), @yak(who), @stance(who), @deck) }
 
 // How many times a yak has got all four hooves onto the far bank.
-pub fn World.crossings(self) -> Int { @laps + @crossing.yaks.count(yak => yak.back() >= span) }
+pub fn World.crossings(self) -> Int {
+  @laps + @crossing.yaks.count(yak => Leg.all.all(leg => yak.foothold(leg) >= span))
+}
 
 pub fn World.lift_out(edit self, plank: Int) { @crossing.lift_out(plank) }
 
