@@ -1,6 +1,7 @@
 import ./crossing { Heading }
-import ./deck { Percent }
+import ./deck { Percent, plank_at }
 import ./herd { Mood }
+import ./pose { Limb }
 
 type Plank = Int where 0 <= it < 64
 
@@ -47,6 +48,13 @@ fn check_pose(world: World, who: Who) {
     plank = world.stance(who).plank(limb.leg)
     expect world.crossing.has_plank(plank) and limb.hoof.distance(world.deck.point(plank)) < 4.5
   }
+}
+
+// The plank that a hoof is seen to be on, which is any that it's drawn within 2.5 units of.
+fn plank_touched(world: World, limb: Limb) -> Int? {
+  side = if limb.leg.is_near { 1.0 } else { -1.0 }
+  x = limb.hoof.x + 1.5 * side
+  if world.deck.y_at(x) + 4.0 * side - limb.hoof.y < 2.5 { plank_at(x) } else { none }
 }
 
 fn hip_clearance(world: World, who: Who) -> F64 {
@@ -122,6 +130,16 @@ test "on a heaving deck, a step back and a snatched hoof go to the steadiest pla
   for heading in [Heading.backward, :either] {
     expect real_choices.count(choice => choice == heading) > 10
   }
+}
+
+test "as Momo begins a step, the plank that she leaves can't be taken from under her hoof" {
+  var world = under_way()
+  while world.stance(:momo).raised == :far_fore { world.tick(longest_tick) }
+  while world.stance(:momo).raised != :far_fore { world.tick(longest_tick) }
+  limb = world.pose(:momo).limbs[Int(Leg.far_fore)]
+  left = plank_at(limb.hoof.x)
+  expect world.lift_out(left) succeeds
+  expect plank_touched(world, limb) != left
 }
 
 test "a kneeling yak is low on the deck" {
