@@ -142,6 +142,27 @@ test "as Momo begins a step, the plank that she leaves can't be taken from under
   expect plank_touched(world, limb) != left
 }
 
+test "in any frame, a plank that a hoof is drawn on can't be lifted out" (
+  mischiefs: [Mischief; 8],
+) {
+  set_time_limit(120s)
+  var world = under_way(), touches = 0
+  for mischief in mischiefs {
+    commit(edit world, mischief)
+    for _ in 0..30 {
+      world.tick(longest_tick)
+      for limb in Who.all.flat_map(who => world.pose(who).limbs) {
+        plank = plank_touched(world, limb) else continue
+        expect world.crossing.has_plank(plank)
+        expect world.lift_out(plank) fails _
+        touches += 1
+      }
+    }
+  }
+
+  expect touches >= 8 * 30 * 15
+}
+
 test "a kneeling yak is low on the deck" {
   var world = under_way()
   expect hip_clearance(world, :momo) > 30.0
