@@ -12,6 +12,9 @@ const lowest_hip = 19.0
 const half_length = 40.0
 const step_height = 12.0
 
+// A raised hoof doesn't hold its plank in, so it's never drawn lower than this part of a step.
+const least_lift = 0.3
+
 // A hip slides this much of the way toward its hoof, as a shoulder blade does.
 const hip_slide = 0.38
 
@@ -49,7 +52,12 @@ pub fn Pose.new(body: Body, yak: Yak, stance: Stance, deck: Deck) -> Pose {
   }
 
   for leg in Leg.all {
-    lift = if stance.is_down(leg) { 0.0 } else { yak.swing?.lift() else 0.0 }
+    lift = if stance.raised == leg and yak.swing is some(swing) {
+      max(swing.lift(), least_lift)
+    } else {
+      0.0
+    }
+
     hoof = footprint(yak, stance, deck, leg).minus(Point(0.0, lift * step_height * scale))
     pose.limbs.push(pose.limb(leg, hoof, stance.is_down(leg), deck))
   }
