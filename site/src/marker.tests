@@ -1,7 +1,7 @@
 import test_tabs { css, wait }
 import ./geometry { Point }
 import ./herd { Who }
-import ./reading { click_at, hooves_down, open_page, plank_point, point_to, position }
+import ./reading { click_at, hooves_down, numbers, open_page, plank_point, point_to, position }
 
 with test_tabs
 
@@ -89,4 +89,27 @@ test "the arrow keys keep the marker inside a close-up" {
 
   // The picture runs from -180 to 720.
   expect 680.0 < position(tab, ".marker").x < 720.0
+}
+
+test "the marker doesn't offer a plank that has sunk away from a resting pointer" {
+  tab = open_page()
+  point_to(tab, plank_point(tab, 14).minus(Point(0.0, 10.0)))
+  expect tab.count(css(".marker")) == 1
+  tab.type("Left cable", "100")
+  wait(3s)
+  expect tab.count(css(".marker")) == 0
+  tab.pointer_down()
+  tab.pointer_up()
+  expect tab.count(css(".plank.out, .toast")) == 0
+}
+
+test "a close-up that moves on doesn't leave the keys' marker out of the picture" {
+  set_time_limit(120s)
+  tab = open_page()
+  tab.click("Follow Momo")
+  wait(2s)
+  tab.focus(css("#stage"))
+  for _ in 0..22 { tab.press("left") }
+  wait(3s)
+  expect position(tab, ".marker").x > numbers(tab, "#stage", "viewBox")[0]
 }
