@@ -1,5 +1,5 @@
-import test_tabs { css, wait }
-import ./reading { numbers, open_page, plank_point, point_to }
+import test_tabs { BrowserTab, css, wait }
+import ./reading { numbers, open_page, plank_point, point_to, position }
 
 with test_tabs
 
@@ -45,4 +45,71 @@ test "a tug that's held still stays under the pointer while the camera pans" {
   panned = numbers(tab, "#stage", "viewBox")[0] - left
   [knot_x, _, end_x, _] = numbers(tab, ".tug-rope path", "d") else panic("a rope has two ends")
   expect panned > 40.0 and end_x.is_near(rest.x + panned, 5.0) and knot_x.is_near(end_x, 10.1)
+}
+
+type Stir = follow_momo | follow_dolma | slacken | bounce
+
+// Opens the page with something about to move the camera or the deck.
+fn stirred_page() -> BrowserTab {
+  tab = open_page()
+  match each(Stir.follow_momo, :follow_dolma, :slacken, :bounce) {
+    :follow_momo => tab.click("Follow Momo")
+    :follow_dolma => tab.click("Follow Dolma")
+    :slacken => tab.type("Right cable", "100")
+    :bounce => tab.click("Bounce")
+  }
+
+  tab
+}
+
+// The point of the scene that's now at the pixel where `first` was, when the page opened.
+fn now_at(tab: BrowserTab, first: Point) -> Point {
+  box = numbers(tab, "#stage", "viewBox")
+  middle = Point(box[0] + box[2] / 2.0, box[1] + box[3] / 2.0)
+  middle.plus(first.minus(Point(640.0, -60.0)).times(box[2] / 1640.0))
+}
+
+test "whatever moves, the marker is on the plank that's under a resting pointer, or on none" {
+  set_time_limit(120s)
+  tab = stirred_page()
+  first = Point(770.0, 45.0)
+  point_to(tab, first)
+  for _ in 0..12 {
+    wait(100ms)
+    pointer = now_at(tab, first)
+    plank = plank_point(tab, (pointer.x / 20.0).to_int_clamped())
+    if tab.count(css(".marker")) == 0 {
+      expect not plank.y.is_near(pointer.y, 30.0)
+    } else {
+      expect plank.y.is_near(pointer.y, 42.0)
+        and position(tab, ".marker").x.is_near(pointer.x, 11.0)
+    }
+  }
+}
+
+test "whatever moves, a tug's rope runs from the pointer to the plank that's level with it" {
+  set_time_limit(120s)
+  tab = stirred_page()
+  first = Point(770.0, 90.0)
+  point_to(tab, Point(770.0, 60.0))
+  tab.pointer_down()
+  point_to(tab, first)
+  for _ in 0..8 {
+    wait(100ms)
+    rope = numbers(tab, ".tug-rope path", "d")
+    expect Point(rope[2], rope[3]).distance(now_at(tab, first)) < 2.0
+    expect rope[0].is_near(rope[2], 10.1)
+  }
+}
+
+test "whatever moves, the plank that the keys have picked is in the picture" {
+  set_time_limit(120s)
+  tab = stirred_page()
+  tab.focus(css("#stage"))
+  for _ in 0..24 { tab.press("right") }
+  for _ in 0..8 {
+    wait(100ms)
+    box = numbers(tab, "#stage", "viewBox")
+    expect box[0] < position(tab, ".marker").x < box[0] + box[2]
+  }
 }
