@@ -19,10 +19,15 @@ var press: Press? = none
 // The latest move of a pointer that's resting on the picture.
 var hover: PointerEvent? = none
 
-// Where the pointer is in the scene, while it's tugging.
-pub var tug: Point? = none
+// The latest move of a pointer that's tugging.
+var drag: PointerEvent? = none
 
-live view_box = play.camera.view_box()
+// The camera and the deck move under a pointer that doesn't, so its place in the scene isn't
+// stored.
+pub live tug = @drag.map(event => scene_point(event))
+
+// The plank of the bridge that a click would lift out or put back.
+pub live pointed = plank_to_click()
 
 fn scene_point(event: PointerEvent) -> Point {
   play.camera.point_at(Point(event.x, event.y), Point(event.width, event.height))
@@ -34,6 +39,12 @@ fn plank_near(point: Point) -> Int? {
   } else {
     none
   }
+}
+
+fn plank_to_click() -> Int? {
+  event = try @hover
+  plank = try if @press is some(held) { held.plank } else { plank_near(scene_point(event)) }
+  if 0 <= plank < span { plank } else { none }
 }
 
 pub fn go_down(event: PointerEvent) {
@@ -49,47 +60,45 @@ pub fn go_down(event: PointerEvent) {
 }
 
 pub fn move(event: PointerEvent) {
-  point = scene_point(event)
   held = @press else {
     @hover = event
-    mark_under(event)
+    marker.forget_pick()
     return
   }
 
   if held.pointer != event.id { return }
-  if @tug is none and held.pixel.distance(Point(event.x, event.y)) < drag_threshold { return }
-  leave()
-  @tug = point
+  if @drag is none and held.pixel.distance(Point(event.x, event.y)) < drag_threshold { return }
+  @hover = none
+  marker.forget_pick()
+  @drag = event
+  grip_deck()
+}
+
+fn grip_deck() {
+  (some(point), some(held)) = (@tug, @press) else return
   play.hold(plank_at(point.x).clamp(0, span - 1), point.y + held.offset)
 }
 
-fn mark_under(event: PointerEvent) {
-  point = scene_point(event)
-  marker.mark(if 0 <= plank_at(point.x) < span { plank_near(point) } else { none })
+// Only the pointer's own moves end a pause, and not the camera's.
+task keep_grip_under_pointer {
+  run while not play.is_paused
+  restart on @tug
+
+  grip_deck()
 }
 
-// When the camera follows a yak, the planks slide along under a pointer that isn't moving.
-task keep_marker_under_pointer {
-  restart on @view_box
-
-  if @hover is some(event) and @press is none { mark_under(event) }
-}
-
-pub fn leave() {
-  @hover = none
-  marker.mark(none)
-}
+pub fn leave() { @hover = none }
 
 // The arrow keys take the marker over until the pointer moves again.
 pub fn nudge_marker(planks: Int) {
-  @hover = none
   marker.move_by(planks)
+  @hover = none
 }
 
 pub fn come_up(event: PointerEvent) {
   held = @press else return
   if held.pointer != event.id { return }
-  if @tug is none and held.plank is some(plank) { marker.press(plank) }
+  if @drag is none and held.plank is some(plank) { marker.press(plank) }
   release()
 }
 
@@ -99,7 +108,7 @@ pub fn cancel(event: PointerEvent) {
 
 fn release() {
   @press = none
-  @tug = none
+  @drag = none
   play.let_go()
 }
 

@@ -2,11 +2,15 @@
 import widgets/toasts
 import ./crossing { span }
 import ./deck { plank_at }
+import ./hand
 import ./herd { Who }
 import ./play
 import ./world { World }
 
-pub var marked: Int? = none
+// The plank that the keys have picked. If a close-up moves on, its edge pushes the marker along.
+var picked: Int? = none
+
+pub live marked = if @picked is some(plank) { some(in_picture(plank)) } else { hand.pointed }
 
 // What pressing the marked plank would do.
 live offer = @marked.map(plank => describe(play.world, plank)) else ""
@@ -17,13 +21,16 @@ fn describe(world: World, plank: Int) -> Text {
   "{owner.title} is on it"
 }
 
-pub fn mark(plank: Int?) { @marked = plank }
-
-// The marker first appears in the middle of the picture, and can't be moved out of it.
-pub fn move_by(planks: Int) {
-  next = @marked.map(plank => plank + planks) else plank_at(play.camera.center.x)
+fn in_picture(plank: Int) -> Int {
   (left, right) = play.camera.edges()
-  @marked = next.clamp(plank_at(left) + 1, plank_at(right) - 1).clamp(0, span - 1)
+  plank.clamp(plank_at(left) + 1, plank_at(right) - 1).clamp(0, span - 1)
+}
+
+pub fn forget_pick() { @picked = none }
+
+// The marker first appears in the middle of the picture.
+pub fn move_by(planks: Int) {
+  @picked = in_picture(@marked.map(plank => plank + planks) else plank_at(play.camera.center.x))
 }
 
 pub fn press_marked() {

@@ -22,7 +22,7 @@ pub view Stage() {
     on.keydown.left.prevent={hand.nudge_marker(-1)}
     on.keydown.right.prevent={hand.nudge_marker(1)}
     on.keydown.enter={if not event.repeat { marker.press_marked() }}
-    on.blur={marker.mark(none)}
+    on.blur={marker.forget_pick()}
     on.pointerleave={hand.leave()}
     on.pointerdown={hand.go_down(event)}
     on.pointermove={hand.move(event)}
