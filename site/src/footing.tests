@@ -1,5 +1,5 @@
 import test_tabs { css, wait }
-import ./reading { hooves_down, numbers, open_page }
+import ./reading { click_at, hooves_down, numbers, open_page, plank_point }
 
 with test_tabs
 
@@ -21,4 +21,13 @@ test "a hoof lands on the plank that's shown as chosen" {
   chosen = numbers(tab, ".coat-norbu .chosen", "cx")[0]
   wait(600ms)
   expect hooves_down(tab, :norbu).any(hoof => hoof.x.is_near(chosen, 5.0))
+}
+
+test "a plank that's lifted out in a pause is no longer shown as in Norbu's reach" {
+  tab = open_page()
+  tab.click("Footing")
+  tab.click("Pause")
+  expect tab.count(css(".options.coat-norbu circle")) == 4
+  click_at(tab, plank_point(tab, 13))
+  expect tab.count(css(".plank.out")) == 1 and tab.count(css(".options.coat-norbu circle")) == 3
 }
