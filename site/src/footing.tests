@@ -31,3 +31,28 @@ test "a plank that's lifted out in a pause is no longer shown as in Norbu's reac
   click_at(tab, plank_point(tab, 13))
   expect tab.count(css(".plank.out")) == 1 and tab.count(css(".options.coat-norbu circle")) == 3
 }
+
+test "whichever planks are lifted out, the gaps lose their tints and rings, and the rest keep theirs" {
+  set_time_limit(120s)
+  tab = open_page()
+  tab.click("Footing")
+  wait(each(0s, 400ms, 900ms))
+  tab.click("Pause")
+  ringed = List.filled_by(64, plank => tab.count(css(".options [cx='{plank * 20 + 7}']")))
+  tab.focus(css("#stage"))
+  for _ in 0..25 { tab.press("left") }
+  for _ in 0..32 {
+    tab.press("right")
+    tab.press("enter")
+  }
+
+  var rings_lost = 0
+  for plank, rings in ringed {
+    is_in = tab.count(css("#plank-{plank}.out")) == 0
+    expect tab.count(css("#tint-{plank}")) == if is_in { 1 } else { 0 }
+    expect tab.count(css(".options [cx='{plank * 20 + 7}']")) == if is_in { rings } else { 0 }
+    if not is_in { rings_lost += rings }
+  }
+
+  expect 0 < rings_lost < ringed.sum()
+}
