@@ -32,6 +32,7 @@ view Options(yak: Yak, world: World) {
 
   <g class="options coat-{yak.who.name}">
     for plank in yak.options {
+      if not world.crossing.has_plank(plank) { continue }
       point = world.deck.point(plank)
       <circle class.chosen={chosen == plank} cx={point.x - 3.0} cy={point.y + 27.0} r="6.5"/>
     }
