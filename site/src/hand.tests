@@ -1,5 +1,5 @@
 import test_tabs { BrowserTab, css, wait }
-import ./reading { numbers, open_page, plank_point, point_to, position }
+import ./reading { numbers, open_page, pick, plank_point, point_to, position }
 
 with test_tabs
 
@@ -112,4 +112,16 @@ test "whatever moves, the plank that the keys have picked is in the picture" {
     box = numbers(tab, "#stage", "viewBox")
     expect box[0] < position(tab, ".marker").x < box[0] + box[2]
   }
+}
+
+test "the down arrow pulls the deck down at the marked plank, and letting go twangs it" {
+  tab = open_page()
+  rest = plank_point(tab, 26)
+  pick(tab, 26)
+  tab.key_down("down")
+  wait(1500ms)
+  expect plank_point(tab, 26).y > rest.y + 80.0 and tab.count(css(".tug-rope")) == 1
+  tab.key_up("down")
+  wait(700ms)
+  expect plank_point(tab, 26).y < rest.y and tab.count(css(".tug-rope")) == 0
 }

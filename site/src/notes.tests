@@ -43,3 +43,9 @@ test "following the hints completes the notes" {
   tab.click("Field notes")
   expect tab.is_visible("Momo backed up first.")
 }
+
+test "the notes say what a card's gauge means" {
+  tab = open_page()
+  tab.press("?")
+  expect tab.has_text(role(:dialog), "Past the mark")
+}
