@@ -125,3 +125,18 @@ test "the down arrow pulls the deck down at the marked plank, and letting go twa
   wait(700ms)
   expect plank_point(tab, 26).y < rest.y and tab.count(css(".tug-rope")) == 0
 }
+
+test "an arrow key that's held takes the deck as far as the pointer can, at any plank and either way" {
+  set_time_limit(120s)
+  (plank, key, far) = each((26, "down", 220.0), (44, "up", -220.0), (6, "up", -220.0))
+  (keyed, dragged) = (open_page(), open_page())
+  rest = plank_point(dragged, plank)
+  point_to(dragged, rest)
+  dragged.pointer_down()
+  point_to(dragged, rest.plus(Point(0.0, far)))
+  pick(keyed, plank)
+  keyed.key_down(key)
+  wait(2s)
+  expect not plank_point(dragged, plank).y.is_near(rest.y, 40.0)
+  expect plank_point(keyed, plank).y.is_near(plank_point(dragged, plank).y, 3.0)
+}

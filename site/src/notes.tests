@@ -49,3 +49,11 @@ test "the notes say what a card's gauge means" {
   tab.press("?")
   expect tab.has_text(role(:dialog), "Past the mark")
 }
+
+test "every tooltip is on a button, where the keyboard finds it, or is repeated in the notes" {
+  tab = open_page()
+  tab.press("?")
+  gauge_tip = tab.attribute(css("#about-pema .gauge"), "data-tip") else panic("a gauge has a tip")
+  expect tab.count(css("[data-tip]:not(button)")) == tab.count(css(".gauge"))
+  expect tab.has_text(role(:dialog), gauge_tip)
+}
