@@ -4,7 +4,8 @@ Five yaks cross a hanging plank bridge, one hoof at a time, and you jiggle it. I
 HTML and SVG, written in Stet. Stet's pages are experimental, and this one has been tried only in
 Chromium.
 
-- **Drag** the bridge and let go, or press **Bounce**, to send waves under their hooves.
+- **Drag** the bridge and let go, or press **Bounce**, to send waves under their hooves. With the
+  picture in focus, holding the up or down arrow tugs it too, further the longer you hold.
 - **Tap a plank** to lift it out, and tap the gap to put it back. With the picture in focus, the left
   and right arrows and Enter do the same.
 - **Slacken a cable** with its slider, and its half of the deck sags and rolls in the wind.

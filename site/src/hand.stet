@@ -1,6 +1,6 @@
-// What the pointer is doing to the bridge.
+// What the pointer or the arrow keys are doing to the bridge. Only one of them tugs at a time.
 import ./crossing { span }
-import ./deck { plank_at }
+import ./deck { plank_at, plank_x }
 import ./geometry { Point }
 import ./marker
 import ./play
@@ -11,10 +11,19 @@ const drag_threshold = 6.0
 // A plank is a small and moving target, so this much above or below it counts too.
 const plank_margin = 36.0
 
+// A held key pulls this far in a second, so a tap is a gentle jiggle. It stops beyond what the
+// ropes give.
+const pull_speed = 150.0
+const longest_key_pull = 180.0
+
 // `offset` is how far the deck was below the pointer, so that it doesn't jump when it's grabbed.
 type Press { pointer: Int, pixel: Point, offset: F64, plank: Int? }
 
+// `direction` is 1 for down and -1 for up, and `from` is the deck's height when the key went down.
+type Pull { key: Text, direction: F64, from: F64, length: F64 = 0.0 }
+
 var press: Press? = none
+var pull: Pull? = none
 
 // The latest move of a pointer that's resting on the picture.
 var hover: PointerEvent? = none
@@ -24,13 +33,18 @@ var drag: PointerEvent? = none
 
 // The camera and the deck move under a pointer that doesn't, so its place in the scene isn't
 // stored.
-pub live tug = @drag.map(event => scene_point(event))
+pub live tug = @drag.map(event => scene_point(event)) else pulled_point()
 
 // The plank of the bridge that a click would lift out or put back.
 pub live pointed = plank_to_click()
 
 fn scene_point(event: PointerEvent) -> Point {
   play.camera.point_at(Point(event.x, event.y), Point(event.width, event.height))
+}
+
+fn pulled_point() -> Point? {
+  held = try @pull
+  Point(plank_x(try marker.marked), held.from + held.direction * held.length)
 }
 
 fn plank_near(point: Point) -> Int? {
@@ -48,7 +62,7 @@ fn plank_to_click() -> Int? {
 }
 
 pub fn go_down(event: PointerEvent) {
-  if event.button != 0 or @press is not none { return }
+  if event.button != 0 or @press is not none or @pull is not none { return }
   point = scene_point(event)
   offset = play.world.deck.y_at(point.x) - point.y
   @press = Press {
@@ -60,6 +74,7 @@ pub fn go_down(event: PointerEvent) {
 }
 
 pub fn move(event: PointerEvent) {
+  if @pull is not none { return }
   held = @press else {
     @hover = event
     marker.forget_pick()
@@ -75,12 +90,12 @@ pub fn move(event: PointerEvent) {
 }
 
 fn grip_deck() {
-  (some(point), some(held)) = (@tug, @press) else return
-  play.hold(plank_at(point.x).clamp(0, span - 1), point.y + held.offset)
+  point = @tug else return
+  play.hold(plank_at(point.x).clamp(0, span - 1), point.y + (@press?.offset else 0.0))
 }
 
-// Only the pointer's own moves end a pause, and not the camera's.
-task keep_grip_under_pointer {
+// Only the hand's own moves end a pause, and not the camera's.
+task keep_grip_with_hand {
   run while not play.is_paused
   restart on @tug
 
@@ -93,6 +108,35 @@ pub fn leave() { @hover = none }
 pub fn nudge_marker(planks: Int) {
   marker.move_by(planks)
   @hover = none
+}
+
+pub fn start_pull(key: Str, direction: F64) {
+  if @press is not none or @pull is not none { return }
+  nudge_marker(0)
+  plank = marker.marked else panic("a nudge marks a plank")
+  @pull = Pull { key, direction, from: play.world.deck.y(plank) }
+  grip_deck()
+}
+
+task lengthen_pull {
+  run while @pull is not none and not play.is_paused
+
+  loop {
+    await sleep(20ms)
+    if edit @pull is some(held) {
+      held.length = min(held.length + pull_speed * 0.02, longest_key_pull)
+    }
+  }
+}
+
+pub fn end_pull(key: Str) {
+  if @pull?.key == key { release() }
+}
+
+// A key that's let go after the focus has left is never reported to the picture.
+pub fn lose_focus() {
+  if @pull is not none { release() }
+  marker.forget_pick()
 }
 
 pub fn come_up(event: PointerEvent) {
@@ -109,6 +153,7 @@ pub fn cancel(event: PointerEvent) {
 fn release() {
   @press = none
   @drag = none
+  @pull = none
   play.let_go()
 }
 

@@ -1,5 +1,5 @@
 import test_tabs { BrowserTab, css, wait }
-import ./reading { numbers, open_page, pick, plank_point, point_to, position }
+import ./reading { click_at, numbers, open_page, pick, plank_point, point_to, position }
 
 with test_tabs
 
@@ -139,4 +139,46 @@ test "an arrow key that's held takes the deck as far as the pointer can, at any 
   wait(2s)
   expect not plank_point(dragged, plank).y.is_near(rest.y, 40.0)
   expect plank_point(keyed, plank).y.is_near(plank_point(dragged, plank).y, 3.0)
+}
+
+test "a tap of an arrow is a gentle tug, and the left and right arrows slide a held one along" {
+  tab = open_page()
+  rest = plank_point(tab, 26)
+  pick(tab, 26)
+  tab.key_down("down")
+  wait(200ms)
+  expect rest.y + 3.0 < plank_point(tab, 26).y < rest.y + 30.0
+  tab.press("left")
+  expect numbers(tab, ".tug-rope path", "d")[0] == 510.0
+}
+
+test "a key's tug ends when that key is let go or the focus leaves, and no sooner" {
+  tab = open_page()
+  tab.click("Pause")
+  pick(tab, 30)
+  tab.key_down("down")
+  tab.press("up")
+  tab.press("f")
+  expect tab.count(css(".tug-rope")) == 1 and tab.is_visible("Pause")
+  match each("let go", "tab", "?") {
+    "let go" => tab.key_up("down")
+    key => tab.press(key)
+  }
+
+  wait(200ms)
+  expect tab.count(css(".tug-rope")) == 0
+}
+
+test "the pointer and the keys don't take a tug from each other" {
+  tab = open_page()
+  pick(tab, 26)
+  tab.key_down("down")
+  click_at(tab, plank_point(tab, 41))
+  expect numbers(tab, ".tug-rope path", "d")[0] == 530.0 and tab.count(css(".plank.out")) == 0
+  tab.key_up("down")
+
+  tab.pointer_down()
+  point_to(tab, Point(830.0, 120.0))
+  tab.press("up")
+  expect numbers(tab, ".tug-rope path", "d")[0] == 830.0
 }

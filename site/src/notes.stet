@@ -4,6 +4,7 @@ import widgets/dialog
 import widgets/toasts
 import ./herd { Mood, Who }
 import ./play
+import ./roster { gauge_tip }
 
 table Sight | mood: Mood  | deed: Str   | hint: Str {
   shuffle   | :shuffling  | "shuffled"  | "Slacken a cable, or jiggle very gently."
@@ -51,6 +52,7 @@ pub view FieldNotes(children: view()) {
         "A yak keeps three hooves on planks, and sends the fourth to the steadiest plank in reach. "
         "If there's none that it trusts, it waits. Nobody ever falls."
       </p>
+      <p>"Each yak has a card. {gauge_tip}"</p>
       <ul class="sights">
         for sight in Sight.all { <Entry sight={sight} first={@first_seen.get(sight)}/> }
       </ul>

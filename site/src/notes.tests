@@ -53,7 +53,7 @@ test "the notes say what a card's gauge means" {
 test "every tooltip is on a button, where the keyboard finds it, or is repeated in the notes" {
   tab = open_page()
   tab.press("?")
-  gauge_tip = tab.attribute(css("#about-pema .gauge"), "data-tip") else panic("a gauge has a tip")
+  tip = tab.attribute(css("#about-pema .gauge"), "data-tip") else panic("a gauge has a tip")
   expect tab.count(css("[data-tip]:not(button)")) == tab.count(css(".gauge"))
-  expect tab.has_text(role(:dialog), gauge_tip)
+  expect tab.has_text(role(:dialog), tip)
 }

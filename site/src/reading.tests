@@ -45,5 +45,7 @@ pub fn click_at(tab: BrowserTab, point: Point) {
 // Moves a fresh marker to a plank with the arrow keys. It first appears at 32.
 pub fn pick(tab: BrowserTab, plank: Int) {
   tab.focus(css("#stage"))
-  for _ in 0..=(plank - 32).abs() { tab.press(if plank < 32 { "left" } else { "right" }) }
+  for _ in 0..=(plank - 32).abs() {
+    tab.press(if plank < 32 { "left" } else { "right" })
+  }
 }

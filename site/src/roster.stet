@@ -7,6 +7,8 @@ import ./yak { Yak }
 // The shake that fills a gauge.
 const full_gauge = 20
 
+pub const gauge_tip = "The gauge is the wobble underfoot. Past the mark, the yak stops."
+
 pub view Roster() {
   <section class="roster" aria-label="The caravan">
     for yak in play.world.yaks key yak.who {
@@ -48,7 +50,7 @@ view Card(yak: Yak, stance: Stance) {
 }
 
 view Gauge(unease: Int, tolerance: Int) {
-  <span class="gauge" data-tip="The wobble underfoot. Past the mark, this yak stops.">
+  <span class="gauge" data-tip={gauge_tip}>
     <small>"Wobble"</small>
     <span class="track">
       <span class="level" class.over={unease > tolerance} style.width="{percent(unease)}%"></span>

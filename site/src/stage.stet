@@ -17,12 +17,15 @@ pub view Stage() {
     viewBox={play.camera.view_box()}
     class.pointing={marker.marked is not none}
     role="application"
-    aria-label="The footbridge. The left and right arrows pick a plank, and Enter lifts it out or puts it back."
+    aria-label="The footbridge. The left and right arrows pick a plank, and Enter lifts it out or puts it back. Hold the up or down arrow to tug it."
     tabindex="0"
     on.keydown.left.prevent={hand.nudge_marker(-1)}
     on.keydown.right.prevent={hand.nudge_marker(1)}
+    on.keydown.up.prevent={hand.start_pull(event.key, -1.0)}
+    on.keydown.down.prevent={hand.start_pull(event.key, 1.0)}
+    on.keyup={hand.end_pull(event.key)}
     on.keydown.enter={if not event.repeat { marker.press_marked() }}
-    on.blur={marker.forget_pick()}
+    on.blur={hand.lose_focus()}
     on.pointerleave={hand.leave()}
     on.pointerdown={hand.go_down(event)}
     on.pointermove={hand.move(event)}
