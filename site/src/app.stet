@@ -9,10 +9,12 @@ import ./keys
 import ./play
 import ./roster { Roster }
 import ./stage { Stage }
+import ./stance { Stance }
 import ./world { World }
 import ./yak { Yak }
 
 // No handler can move a hoof except by way of the functions whose claims say how.
+claim never uses Stance.raise except [Crossing.step]
 claim never uses Crossing.step except [Yak.advance]
 claim never uses Yak.advance except [World.tick]
 claim never uses Crossing.rejoin except [World.tick]
