@@ -18,6 +18,17 @@ To run it you need Node 22.15 or later, and to test it, Chromium too.
     stet run --watch
     stet prove --thorough && stet test --thorough --scripts
 
+## Questions for the owner
+
+The brief leaves these open. Each says what's built, and what the alternative is.
+
+1. **Should a yak wait when some other leg could step?** It tries only its trailing leg. Nearly every
+   time that it waits, another leg has a plank in reach. This never costs it a crossing, since a hoof
+   that's stuck at a gap would be stuck in any order. Trying the others would make it inch up first.
+2. **Should a plank be safe once a hoof is heading for it?** It can be snatched until the hoof lands, and
+   the hoof then takes another, even one that's past the yak's tolerance. It could be refused instead.
+3. **Should a reload keep anything?** It forgets the gaps, the cables, the count and the field notes.
+
 ## The rules
 
 1. A yak always has at least three hooves on planks.
@@ -43,9 +54,9 @@ Where the brief was silent, the page decides as follows.
 - A yak stops in line when it's less than nine planks behind another, and backs up if that one does.
 - A hoof in the air isn't on a plank yet. If you take the one that it's heading for, it comes down on
   the steadiest other one in either direction, however shaky. That has to be within reach of both the
-  plank that it left and the one that you took.
-- The boardwalks on the banks are planks that are nailed down. A yak that has crossed comes round
-  again.
+  plank that it left and the one that you took. A raised hoof is always drawn clear of the deck.
+- The boardwalks on the banks are planks that are nailed down. A yak has crossed once its last hoof
+  lands on the far one, and then it comes round again.
 
 ## What's proved
 
@@ -57,8 +68,8 @@ Hooves and planks:
 
 - Every yak has at least three hooves down, and every hoof that's down has a plank under it. One that's
   bracing, kneeling, waiting, in line or pondering has all four down.
-- Two yaks' hooves are always at least six planks apart, and a yak's hind hooves stay behind its fore
-  hooves.
+- Two yaks' hooves are at least six planks apart, and a yak's hind hooves stay behind its fore hooves.
+  There a raised hoof counts as on the plank that it's heading for, so in the air it can be nearer.
 - Lifting a plank succeeds just when it's one of the bridge's, is still in, and has no hoof on it.
   Lifting one or putting it back changes just that plank, and mending puts them all back. None of these
   moves a hoof. Which of them a tap or a key asks for is only tested.
@@ -85,7 +96,7 @@ Steps:
 - The shake that the yaks judge is what the deck gave at the end of the tick before, or none on the very
   first. Working it out is only tested.
 
-The compiler also checks that the page can't start a step, or bring a yak round, by any other route.
+The compiler also checks that the page can't raise a hoof, or bring a yak round, by any other route.
 
 ## What's only tested
 
@@ -95,8 +106,9 @@ The compiler also checks that the page can't start a step, or bring a yak round,
 - Which yak is seen to be ahead, and which of two legs that trail equally is tried.
 - That things get anywhere: a raised hoof lands, each yak clears any row of gaps that are narrower than
   its reach, it comes round after crossing, and the caravan gets going again after mischief.
-- Everything on the page: that hooves are drawn on their planks, the cards, the count of crossings, the
-  overlay, the gestures and the keys. The tests check when bells ring, but nobody has listened to them.
+- Everything on the page: that hooves are drawn on their planks, that no plank can be lifted from under
+  one that's drawn on it, the cards, the count of crossings, the overlay, the gestures and the keys. The
+  tests check when bells ring, but nobody has listened to them.
 
 ## The code
 
