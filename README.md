@@ -8,38 +8,32 @@ Chromium.
   picture in focus, holding the up or down arrow tugs it too, further the longer you hold.
 - **Tap a plank** to lift it out, and tap the gap to put it back. With the picture in focus, the left
   and right arrows and Enter do the same.
+- **Tap a spilled piece** to rescue it, before it rolls off. A hard bounce throws one from a load.
 - **Slacken a cable** with its slider, and its half of the deck sags and rolls in the wind.
-- **Mend** undoes it all. **Pause** lets you snatch a plank from under a hoof that's still in the air.
+- **Mend** undoes it all, and rescues every piece on the deck. **Pause** lets you snatch a plank from
+  under a hoof that's still in the air.
 - **Press a yak's card** to follow it close up. **Footing** shows the planks as the yaks judge them,
-  **Bells** turns on the sound, and **Notes** has six things to catch them doing, and the keys.
+  **Bells** turns on the sound, and **Notes** has eight things to catch them doing, and the keys.
 
 To run it you need Node 22.15 or later, and to test it, Chromium too.
 
     stet run --watch
     stet prove --thorough && stet test --thorough --scripts
 
-## Questions for the owner
-
-The brief leaves these open. Each says what's built, and what the alternative is.
-
-1. **Should a yak wait when some other leg could step?** It tries only its trailing leg. Nearly every
-   time that it waits, another leg has a plank in reach. This never costs it a crossing, since a hoof
-   that's stuck at a gap would be stuck in any order. Trying the others would make it inch up first.
-2. **Should a plank be safe once a hoof is heading for it?** It can be snatched until the hoof lands, and
-   the hoof then takes another, even one that's past the yak's tolerance. It could be refused instead.
-3. **Should a reload keep anything?** It forgets the gaps, the cables, the count and the field notes.
-
 ## The rules
 
 1. A yak always has at least three hooves on planks.
 2. It steps to the steadiest plank within reach of the leg whose turn it is, and waits if there's none.
 3. A plank with a hoof on it can't be removed.
+4. Every piece that has set out is in exactly one place: on its own yak, in the air, on a plank,
+   delivered or lost. No yak carries more than three.
+5. A piece lies only on a plank that's in, and never shares it with a hoof or another piece.
 
-Where the brief was silent, the page decides as follows.
+### Walking
 
-- A plank is *within reach* if it's in the bridge, lies the way that the yak is going, is no more than
-  two to four planks from the hoof (by the yak's size), leaves all four hooves under one body, and
-  is at least six planks from every other yak's hooves.
+- A plank is *within reach* if it's in the bridge, has no piece on it, lies the way that the yak is
+  going, is no more than two to four planks from the hoof (by the yak's size), leaves all four hooves
+  under one body, and is at least six planks from every other yak's hooves.
 - A yak tries one leg for each step: its *trailing* leg, the one furthest behind its place under the
   body, with ties going to the near hind, near fore, far hind and far fore in that order. If that leg
   has no plank it waits, even when another could step. Going backward it tries only its leading leg,
@@ -49,14 +43,37 @@ Where the brief was silent, the page decides as follows.
 - A yak also waits if even the steadiest plank is past its own tolerance. After four seconds it backs
   up, ponders, and tries again.
 - By the wobble underfoot, a yak shuffles past half its tolerance and braces past all of it. If it's
-  still getting more than twice that a moment later, it kneels. Over a gap it stretches, and doesn't
-  shuffle.
+  still getting more than twice that a moment later, it kneels. Over a gap or a piece it stretches,
+  and doesn't shuffle.
 - A yak stops in line when it's less than nine planks behind another, and backs up if that one does.
 - A hoof in the air isn't on a plank yet. If you take the one that it's heading for, it comes down on
   the steadiest other one in either direction, however shaky. That has to be within reach of both the
   plank that it left and the one that you took. A raised hoof is always drawn clear of the deck.
 - The boardwalks on the banks are planks that are nailed down. A yak has crossed once its last hoof
   lands on the far one, and then it comes round again.
+- A reload starts afresh.
+
+### Loads
+
+- Each yak sets out with three pieces: Pema's tea bricks, Momo's marigold bunches, Norbu's salt bags,
+  Dolma's eggs and Tashi's pots. The hen always hangs on.
+- A load *swings hard* when it's **more than 45 degrees** from hanging straight down. One bounce under
+  a walking yak mid-bridge takes it past 50, and on a taut bridge that's left alone it stays under 35.
+- A load that swings hard throws one piece, the way that it's swinging, and at most once in two
+  seconds. A kneeling yak never spills. The first piece goes four planks past the hooves, the second
+  three and the last two, and each is in the air for 0.8 seconds.
+- A plank is *free* if it's one of the bridge's, is in, has no piece, and has no hoof on it or heading
+  for it. A piece that comes down on a gap is lost. Otherwise it settles on the nearest free plank
+  within three, the left one on a tie, and with none it's lost. That goes for the boardwalks too.
+- A plank *shakes hard* at **12 points** or more, which is full red in Footing and too much for any
+  yak. Its piece then hops to the lower of the two planks beside it, at most once in half a second. If
+  that's a gap the piece is lost, and if it's otherwise not free, or neither is lower, the piece stays.
+- Twenty seconds after it first settled, however it has hopped since, a piece rolls off and is lost.
+  It teeters for the last three. A pause stops all of this.
+- A tap or Enter on a plank with a piece rescues the piece, and leaves the plank in. It counts as
+  carried at once, or as delivered if its yak has crossed since spilling it. It flies back even in a
+  pause. Mend rescues every piece that's lying, and leaves any that's still in the air.
+- What a yak carries is delivered as its crossing is counted, and it comes round with three more.
 
 ## What's proved
 
