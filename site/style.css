@@ -19,7 +19,8 @@ main {
   background: var(--paper);
 }
 
-.scene { position: relative; flex: 1; min-height: max(24rem, 34vw); }
+/* The last height leaves room for the title above the left tower. */
+.scene { position: relative; flex: 1; min-height: max(24rem, 34vw, 25vw + 10.5rem); }
 .scene > svg { position: absolute; inset: 0; width: 100%; height: 100%; }
 
 .scene > header {
@@ -29,11 +30,11 @@ main {
   pointer-events: none;
 }
 
-/* Close up, the cables and flags pass behind the title. */
+/* Close up, the towers and cables rise into a mist, and are gone before they reach the hint. */
 .scene.close-up > header {
   inset: 0 0 auto;
   padding: 1rem var(--gutter) 2.5rem;
-  background: linear-gradient(#d3e6e2 15%, #d3e6e2cc 60%, #d3e6e200);
+  background: linear-gradient(#d3e6e2 calc(100% - 2.1rem), #d3e6e200);
 }
 .scene h1 { margin: 0; font-size: clamp(1.4rem, 2.5vw, 2.4rem); line-height: 1.15; }
 .scene header p { margin: 0.2rem 0 0; }

@@ -23,7 +23,7 @@ with Chimes = WebChimes {}
 
 view Page() {
   <main class="light" on.keydown={keys.press(event)}>
-    <div class="scene" class.close-up={play.followed is not none}>
+    <div class="scene" class.close-up={play.is_close_up}>
       <header>
         <h1>"Yaks on the Footbridge"</h1>
         <p>"Drag the bridge and let go. Tap a plank to lift it out."</p>

@@ -59,3 +59,31 @@ test "no run of presses breaks the page" {
   tab.run_random_steps(30)
   for who in Who.all { expect hooves_down(tab, who).size >= 3 }
 }
+
+test "close up at the left bank, the mist hides the tower from the title down to the hint" {
+  set_time_limit(120s)
+  tab = open_page()
+  (width, height) = each((1280, 800), (844, 390))
+  tab.resize(width, height)
+  tab.click("Follow Tashi")
+  wait(2s)
+  (tower, hint) = (tab.bounding_boxes(css(".tower"))[0], tab.bounding_box(css("header p")))
+  expect tower.overlaps(hint)
+
+  // Only the last 34 pixels of the mist let anything through.
+  mist = tab.bounding_box(css(".close-up > header"))
+  expect mist.width == F64(width) and mist.y == tab.bounding_box(css("#stage")).y
+  expect mist.y + mist.height - 34.0 > hint.y + hint.height
+
+  tab.click("Whole bridge")
+  expect tab.count(css(".close-up")) == 1
+  wait(2s)
+  expect tab.count(css(".close-up")) == 0
+}
+
+test "in a short window, the whole bridge's left tower stops below the hint" {
+  tab = open_page()
+  tab.resize(each(1130, 1366, 1920), 500)
+  hint = tab.bounding_box(css("header p"))
+  expect tab.bounding_boxes(css(".tower"))[0].y > hint.y + hint.height
+}

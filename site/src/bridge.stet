@@ -80,10 +80,12 @@ view Landing(slack: Int) {
     <circle r="14"/>
     <path d="M-21 0H21M-10.5-18L10.5 18M10.5-18L-10.5 18" stroke-linecap="round"/>
   </g>
-  <path d="M-20-10L-17-228H-3L0-10Z" fill="#9c3a2c"/>
-  <path d="M-19-206h18M-19-218h18" stroke="#e9c98f" stroke-width="4"/>
-  <path d="M-32-8L-28-62H8L12-8Z" fill="#f3e7d3"/>
-  <path d="M-31-68H11V-58H-31Z" fill="#6b3f2a"/>
-  <path d="M-44-232Q-20-232-10-254Q0-232 24-232L16-224H-36Z" fill="#e0a12f"/>
-  <circle cx="-10" cy="-257" r="4.5" fill="#e0a12f"/>
+  <g class="tower">
+    <path d="M-20-10L-17-228H-3L0-10Z" fill="#9c3a2c"/>
+    <path d="M-19-206h18M-19-218h18" stroke="#e9c98f" stroke-width="4"/>
+    <path d="M-32-8L-28-62H8L12-8Z" fill="#f3e7d3"/>
+    <path d="M-31-68H11V-58H-31Z" fill="#6b3f2a"/>
+    <path d="M-44-232Q-20-232-10-254Q0-232 24-232L16-224H-36Z" fill="#e0a12f"/>
+    <circle cx="-10" cy="-257" r="4.5" fill="#e0a12f"/>
+  </g>
 }

@@ -19,6 +19,9 @@ pub var is_paused = false
 pub var followed: Who? = if Window.size().0 < 700 { :norbu } else { none }
 pub var camera = framing(@world, @followed)
 
+// It takes the camera a moment to draw back.
+pub live is_close_up = @followed is not none or @camera.width < 0.98 * whole_bridge.width
+
 fn under_way() -> World {
   var fresh = World()
   fresh.advance(head_start)
