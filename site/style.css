@@ -49,6 +49,7 @@ main {
   gap: 0.3rem;
   pointer-events: none;
 }
+.counts { display: flex; flex-wrap: wrap; gap: 0.3rem; }
 .scene footer button { pointer-events: auto; }
 .scene footer p {
   margin: 0;

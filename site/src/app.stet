@@ -30,7 +30,12 @@ view Page() {
       </header>
       <Stage/>
       <footer>
-        <p class="tally">"{play.world.crossings().with_noun("safe crossing", "safe crossings")}"</p>
+        <div class="counts">
+          <p class="tally">
+            "{play.world.crossings().with_noun("safe crossing", "safe crossings")}"
+          </p>
+          <p class="pieces">"{play.world.cargo.delivered()} delivered"</p>
+        </div>
         if footing.is_shown { <footing.Legend/> }
         if play.followed is not none {
           <button class="small" on.click={play.follow(none)}>

@@ -35,6 +35,22 @@ test "a crossing is counted once all four hooves are on the far bank" {
   expect hooves_down(tab, :pema).any(hoof => hoof.x < 1340.0)
 }
 
+test "a load is delivered as its crossing is counted" {
+  tab = open_page()
+  expect Who.all.map(who => tab.count(css("#{who.name} .goods"))) == [3, 3, 3, 3, 3]
+  expect tab.texts(css(".carries")) == [
+    "Carries 3 tea bricks",
+    "Carries 3 marigold bunches",
+    "Carries 3 salt bags",
+    "Carries 3 eggs",
+    "Carries 3 pots",
+  ]
+  expect tab.texts(css(".pieces")) == ["0 delivered"]
+  expect becomes_true(12s, () => tab.texts(css(".tally")) == ["1 safe crossing"])
+  expect tab.texts(css(".pieces")) == ["3 delivered"] and tab.count(css("#pema .goods")) == 0
+  expect tab.texts(css("#about-pema .carries")) == ["Carries 0 tea bricks"]
+}
+
 test "a yak at a wide gap is shown waiting for four seconds, and then backing up" {
   set_time_limit(120s)
   tab = open_page()

@@ -4,7 +4,7 @@ import ./herd { Mood, Who }
 import ./loads { HangingLoad, TopLoad }
 import ./pose { Limb, Pose }
 
-pub view Figure(who: Who, mood: Mood, pose: Pose) {
+pub view Figure(who: Who, mood: Mood, pose: Pose, carried: Int) {
   <g id={who.name} class="yak coat-{who.name} {mood.name}">
     for limb in pose.limbs {
       if not limb.leg.is_near { <JointedLeg limb={limb} scale={pose.scale}/> }
@@ -21,10 +21,10 @@ pub view Figure(who: Who, mood: Mood, pose: Pose) {
       </g>
       <Coat/>
       <g transform="translate(-12 {(-46.0 - pose.hop).to_fixed(1)}) rotate({(pose.sway * -0.3).to_fixed(1)})">
-        <TopLoad who={who} is_flustered={mood is :bracing | :kneeling}/>
+        <TopLoad who={who} count={carried} is_flustered={mood is :bracing | :kneeling}/>
       </g>
       <g class="load" transform="translate(-12 -42) rotate({pose.sway.to_fixed(1)})">
-        <HangingLoad who={who}/>
+        <HangingLoad who={who} count={carried}/>
       </g>
       <g transform="translate(48 -26) rotate({pose.nod.to_fixed(1)})">
         <g transform="translate(9 24) rotate({(pose.sway * 1.3 - pose.nod).to_fixed(0)})">

@@ -11,6 +11,19 @@ pub table Who | title: Str | reach: Reach | stride: Int | tolerance: Int | weigh
   tashi | "Tashi" | 3 | 2 | 8  | 4600.0 | "A dreamer, with the pots"
 }
 
+// What each yak carries three of.
+pub table Who.goods(self) -> Str {
+  :pema  => "tea brick"
+  :momo  => "marigold bunch"
+  :norbu => "salt bag"
+  :dolma => "egg"
+  :tashi => "pot"
+}
+
+pub fn Who.count_goods(self, count: Int) -> Text {
+  count.with_noun(@goods(), if self == :momo { "{@goods()}es" } else { "{@goods()}s" })
+}
+
 pub table Mood | label: Str {
   walking      | "Walking"
   shuffling    | "Shuffling"

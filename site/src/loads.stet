@@ -1,62 +1,87 @@
 // Draws what each yak carries. The origin is the top of its saddle.
 import ./herd { Who }
 
-// The part that hangs by ropes at the yak's side, and swings.
-pub view HangingLoad(who: Who) {
+// The part that hangs by ropes at the yak's side, and swings. Its piece is the last to go.
+pub view HangingLoad(who: Who, count: Int) {
   <path d="M-11 25L0 0 11 25" fill="none" stroke="#ecd6a4" stroke-width="2"/>
   <circle r="3" fill="#efb83c"/>
   match who {
-    :pema => {
-      <rect x="-17" y="23" width="34" height="28" rx="2" fill="#3f8259"/>
-      <path d="M-17 28H17M-17 46H17" stroke="#e9c46a" stroke-width="2"/>
-      <path d="M-7 42Q-7 31 7 32Q6 43-7 42Z" fill="#dcebc0"/>
+    :dolma => {
+      for i in 0..count {
+        <g transform="translate({10 * i - 10} 28) scale(0.5)"><Goods who={who}/></g>
+      }
+      <Basket/>
     }
     :momo => {
-      <Marigolds y={22}/>
+      if count > 0 { <g transform="translate(0 38)"><Goods who={who}/></g> }
       <Basket/>
     }
-    :norbu => {
-      <path d="M-14 20Q0 26 14 20L13 27Q23 50 11 52H-11Q-23 50-13 27Z" fill="#eee2cb"/>
-      <path d="M-6 24Q-9 38-6 52M6 24Q9 38 6 52" fill="none" stroke="#9b6a48" stroke-width="3"/>
-    }
-    :dolma => {
-      for x in [-9, 0, 9] { <ellipse cx={x} cy="23" rx="4.4" ry="6" fill="#fff8ea"/> }
-      <Basket/>
-    }
-    :tashi => {
-      <path d="M-12 27Q-26 50 0 51Q26 50 12 27Z" fill="#d27a3e"/>
-      <rect x="-15" y="23" width="30" height="5" rx="2.5" fill="#eda765"/>
-      <path
-        d="M-10 34q-4 8 2 11"
-        fill="none"
-        stroke="#fbd9ae"
-        stroke-width="2.4"
-        stroke-linecap="round"
-      />
-    }
+    else => if count > 0 { <g transform="translate(0 51)"><Goods who={who}/></g> }
   }
 }
 
 // The part that rides on top, and hops when the deck drops.
-pub view TopLoad(who: Who, is_flustered: Bool) {
-  match who {
-    :pema => {
-      <rect x="-20" y="-12" width="38" height="13" rx="2" fill="#d9b36a"/>
-      <rect x="-14" y="-23" width="27" height="11" rx="2" fill="#3f8259"/>
-      <path d="M-7 1V-23M6 0V-23" stroke="#7a3a26" stroke-width="2"/>
-    }
-    :momo => <Marigolds y={-3}/>
-    :norbu => {
-      <rect x="-24" y="-17" width="44" height="19" rx="9" fill="#e2d2b4"/>
-      <path d="M-12 2V-17M8 1V-17" stroke="#9b6a48" stroke-width="3"/>
-    }
-    :dolma => <Hen is_flustered={is_flustered}/>
-    :tashi => {
-      <path d="M-9-16Q0-36 9-16M10-6Q18-8 20-18" fill="none" stroke="#8c5426" stroke-width="3"/>
-      <path d="M-14 1Q-16-19 0-19T14 1Z" fill="#dfa63a"/>
-      <circle cy="-20" r="2.6" fill="#8c5426"/>
+pub view TopLoad(who: Who, count: Int, is_flustered: Bool) {
+  if who == :dolma {
+    <Hen is_flustered={is_flustered}/>
+  } else {
+    for i in 1..count {
+      <g transform="translate({24 * i - 38} {3 - 2 * i}) scale(0.68)"><Goods who={who}/></g>
     }
   }
+}
+
+// One piece, which stands on the origin and is about 34 wide and 30 high.
+pub view Goods(who: Who) {
+  <g class="goods">
+    match who {
+      :pema => {
+        <rect x="-17" y="-28" width="34" height="28" rx="2" fill="#3f8259"/>
+        <path d="M-17-23H17M-17-5H17" stroke="#e9c46a" stroke-width="2"/>
+        <path d="M-7-9Q-7-20 7-19Q6-8-7-9Z" fill="#dcebc0"/>
+      }
+      :momo => {
+        <path d="M3 0L-10-18M0 0V-22M-3 0L10-18" stroke="#3f8259" stroke-width="3.4"/>
+        for x in [-10, 10, 0] {
+          <circle
+            cx={x}
+            cy={x.abs() / 2 - 23}
+            r="5"
+            fill="#d9530f"
+            stroke="#ffa81e"
+            stroke-width="5"
+          />
+        }
+      }
+      :norbu => {
+        <path
+          d="M-14-31Q0-25 14-31L13-24Q23-2 11 0H-11Q-23-2-13-24Z"
+          fill="#eee2cb"
+          stroke="#9b6a48"
+        />
+        <path d="M-6-27Q-9-13-6 0M6-27Q9-13 6 0" fill="none" stroke="#9b6a48" stroke-width="3"/>
+      }
+      :dolma => {
+        <path
+          d="M0-30C8-30 12-18 12-12A12 12 0 0 1-12-12C-12-18-8-30 0-30Z"
+          fill="#fff8ea"
+          stroke="#9d8767"
+          stroke-width="1.6"
+        />
+      }
+      :tashi => {
+        <path d="M-12-24Q-26-1 0 0Q26-1 12-24Z" fill="#d27a3e"/>
+        <rect x="-15" y="-28" width="30" height="5" rx="2.5" fill="#eda765"/>
+        <path
+          d="M-10-17q-4 8 2 11"
+          fill="none"
+          stroke="#fbd9ae"
+          stroke-width="2.4"
+          stroke-linecap="round"
+        />
+      }
+    }
+  </g>
 }
 
 view Basket() {
@@ -66,19 +91,6 @@ view Basket() {
     stroke="#e8c27e"
     stroke-width="1.8"
   />
-}
-
-view Marigolds(y: Int) {
-  for x in [-10, 10, 0] {
-    <circle
-      cx={x}
-      cy={y - 4 + x.abs() / 3}
-      r="4.4"
-      fill="#d9530f"
-      stroke="#ffa81e"
-      stroke-width="4.6"
-    />
-  }
 }
 
 view Hen(is_flustered: Bool) {

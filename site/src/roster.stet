@@ -12,12 +12,16 @@ pub const gauge_tip = "The gauge is the wobble underfoot. Past the mark, the yak
 pub view Roster() {
   <section class="roster" aria-label="The caravan">
     for yak in play.world.yaks key yak.who {
-      <Card yak={yak} stance={play.world.stance(yak.who)}/>
+      <Card
+        yak={yak}
+        stance={play.world.stance(yak.who)}
+        carried={play.world.cargo.load(yak.who).carried}
+      />
     }
   </section>
 }
 
-view Card(yak: Yak, stance: Stance) {
+view Card(yak: Yak, stance: Stance, carried: Int) {
   live who = yak.who
 
   <button
@@ -41,6 +45,7 @@ view Card(yak: Yak, stance: Stance) {
         <span class="mood" class.held-up={yak.mood != :walking}>{yak.mood.label}</span>
       </span>
       <small>{@who.about}</small>
+      <small class="carries">"Carries {@who.count_goods(carried)}"</small>
       <small class="clears">
         "Clears a gap of {(@who.reach - 1).with_noun("plank", "planks")}"
       </small>

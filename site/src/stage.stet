@@ -37,7 +37,12 @@ pub view Stage() {
     if footing.is_shown { <footing.Overlay world={play.world}/> }
     for yak in play.world.yaks key yak.who {
       pose = play.world.pose(yak.who)
-      <Figure who={yak.who} mood={yak.mood} pose={pose}/>
+      <Figure
+        who={yak.who}
+        mood={yak.mood}
+        pose={pose}
+        carried={play.world.cargo.load(yak.who).carried}
+      />
       if yak.mood is not :walking | :queueing { <Bubble yak={yak} pose={pose}/> }
     }
     <Marker/>

@@ -1,5 +1,6 @@
 // The whole toy as one value: the caravan, and the deck that it weighs on.
 import ./body { Body }
+import ./cargo { Cargo }
 import ./pose { Pose }
 import ./crossing { Crossing, span }
 import ./deck { Cable, Deck, plank_x }
@@ -20,6 +21,7 @@ pub type World {
   pub deck: Deck,
   pub readonly crossing: Crossing,
   pub readonly yaks: List<Yak>,
+  pub readonly cargo: Cargo = Cargo(),
   pub readonly shake: Shake = Shake {},
   bodies: List<Body>,
   laps: Int = 0,
@@ -46,9 +48,9 @@ pub fn World.body(self, who: Who) -> read Body { @bodies[Int(who)] }
 pub fn World.pose(self, who: Who) -> Pose { Pose(@body(who), @yak(who), @stance(who), @deck) }
 
 // How many times a yak has got all four hooves onto the far bank.
-pub fn World.crossings(self) -> Int {
-  @laps + @crossing.yaks.count(yak => Leg.all.all(leg => yak.foothold(leg) >= span))
-}
+pub fn World.crossings(self) -> Int { @laps + @crossing.yaks.count(is_across) }
+
+fn is_across(yak: Stance) -> Bool { Leg.all.all(leg => yak.foothold(leg) >= span) }
 
 pub fn World.lift_out(edit self, plank: Int) { @crossing.lift_out(plank) }
 
@@ -82,6 +84,7 @@ fn World.tick(edit self, seconds: F64) {
   for who in Who.all {
     leader = @leader_of(who)
     @yaks[Int(who)].advance(edit @crossing, @shake, leader, seconds)
+    if is_across(@stance(who)) { @cargo.unload(who) }
     @bring_round(who)
     @weigh_down(who)
     @bodies[Int(who)].advance(@yaks[Int(who)], @crossing.yaks[Int(who)], @deck, seconds)
@@ -102,6 +105,7 @@ fn World.bring_round(edit self, who: Who) {
   @crossing.rejoin(Int(who), offstage)
   @yaks[Int(who)] = Yak(who)
   @bodies[Int(who)] = Body(@yak(who), @stance(who), @deck)
+  @cargo.reload(who)
   @laps += 1
 }
 

@@ -299,3 +299,37 @@ test "as waves meet the caravan, no yak lifts a hoof while it stands on more tha
 
   expect steps > 100
 }
+
+test "left alone for three minutes, the caravan delivers three pieces for each safe crossing" {
+  set_time_limit(120s)
+  var world = under_way()
+  if each(none, some(0), some(1)) is some(first_gap) {
+    // Each of these is lifted out as soon as no hoof is on it.
+    while world.crossing.planks_out() < 32 {
+      for plank in first_gap..span by 2 { try_to_lift(edit world, plank) }
+      world.tick(longest_tick)
+    }
+  }
+
+  for _ in 0..(180 * 60) {
+    world.tick(longest_tick)
+    expect world.cargo.delivered() == 3 * world.crossings()
+    for who in Who.all {
+      expect world.cargo.load(who).carried == if is_across(world.stance(who)) { 0 } else { 3 }
+    }
+  }
+
+  expect world.crossings() > 5
+}
+
+// These places were recorded before the yaks had anything to spill.
+test "without spills, the yaks walk as they always have" {
+  var world = World()
+  for plank in 10..60 by 7 { world.lift_out(plank) }
+  for plank in 40..42 { world.lift_out(plank) }
+  world.advance(100.0)
+  world.mend()
+  world.advance(50.0)
+  expect Who.all.flat_map(who => Leg.all.map(leg => world.stance(who).plank(leg)))
+    == [45, 49, 45, 47, 10, 13, 8, 11, -8, -3, -8, -6, 75, 77, 73, 77, 59, 63, 60, 63]
+}
