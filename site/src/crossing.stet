@@ -1,6 +1,7 @@
-// The rules of the bridge: which planks are in, and whose hooves are on them. Nothing else can move
-// a hoof or a plank.
-import ./rules { is_clear_of, is_in_reach }
+// The rules of the bridge: which planks are in, and which hooves and pieces are on them. Nothing
+// else can move a hoof or a plank.
+import ./piece { Lying }
+import ./rules { is_clear_of, is_free, is_in_reach, is_resting_place }
 import ./stance { Leg, Reach, Stance }
 import ./steadiness { Shake }
 
@@ -10,14 +11,19 @@ pub const span = 64
 // The least distance between two yaks' hooves, which leaves room for a head and a tail.
 pub const clearance = 6
 
-pub type Refusal = nailed_down | already_out | under_hoof(yak: Int)
+pub type Refusal = nailed_down | already_out | under_hoof(yak: Int) | under_piece
 pub type Heading = forward | backward | either
 
 // What a yak wants of a step. `stride` is the length that it likes, and is negative going backward.
 // `tolerance` is the most shake that it will step onto.
 pub data Intent { heading: Heading, stride: Int, tolerance: Int }
 
-pub type Crossing { gaps: Set<Int>, pub readonly yaks: List<Stance> }
+// `pieces` is by plank, so no two can share one.
+pub type Crossing {
+  gaps: Set<Int>,
+  pub readonly yaks: List<Stance>,
+  pub readonly pieces: Map<Int, Lying> = Map(),
+}
   // A hoof that's down has a plank under it.
   claim every yak in @yaks {
     every leg: Leg {
@@ -25,6 +31,11 @@ pub type Crossing { gaps: Set<Int>, pub readonly yaks: List<Stance> }
     }
   }
   claim every gap in @gaps { 0 <= gap < span }
+  // A piece lies on one of the bridge's planks that's in, with no hoof on it or heading for it.
+  claim every plank, _ in @pieces { 0 <= plank < span and not @gaps.has(plank) }
+  claim every yak in @yaks {
+    every leg: Leg { not @pieces.has(yak.plank(leg)) }
+  }
   // No yak walks into another.
   claim every i in 0..@yaks.size {
     every j in 0..@yaks.size { i == j or are_apart(@yaks[i], @yaks[j]) }
@@ -34,11 +45,18 @@ spec fn are_apart(a: Stance, b: Stance) -> Bool {
   a.front() + clearance <= b.back() or b.front() + clearance <= a.back()
 }
 
-// Two crossings have the same planks and the same yaks, apart from where one yak's hooves are.
+// Two crossings have the same planks, pieces and yaks, apart from where one yak's hooves are.
 pub spec fn differ_only_in_hooves_of(yak: Int, a: Crossing, b: Crossing) -> Bool {
-  identical(a.gaps, b.gaps) and a.yaks.size == b.yaks.size and every i in 0..a.yaks.size {
-    if i == yak { a.yaks[i].reach == b.yaks[i].reach } else { identical(a.yaks[i], b.yaks[i]) }
-  }
+  identical(a.gaps, b.gaps)
+    and identical(a.pieces, b.pieces)
+    and a.yaks.size == b.yaks.size
+    and every i in 0..a.yaks.size {
+      if i == yak { a.yaks[i].reach == b.yaks[i].reach } else { identical(a.yaks[i], b.yaks[i]) }
+    }
+}
+
+pub spec fn differ_only_in_pieces(a: Crossing, b: Crossing) -> Bool {
+  identical(a.gaps, b.gaps) and identical(a.yaks, b.yaks)
 }
 
 pub proof fn three_hooves_are_on_planks(crossing: Crossing) {
@@ -57,18 +75,28 @@ pub fn Crossing.new() -> Crossing { Crossing { gaps: Set(), yaks: [] } }
 
 pub fn Crossing.has_plank(self, plank: Int) -> Bool { not @gaps.has(plank) }
 
+// A yak treats a plank with a piece on it just as it does a gap.
+pub fn Crossing.has_footing(self, plank: Int) -> Bool {
+  @has_plank(plank) and not @pieces.has(plank)
+}
+
 pub fn Crossing.planks_out(self) -> Int { @gaps.size }
 
 pub fn Crossing.lift_out(edit self, plank: Int) {
   spec is_trodden = any yak in old @yaks { yak.stands_on(plank) }
-  claim succeeds == (0 <= plank < span and old @has_plank(plank) and not is_trodden)
+  claim succeeds
+    == (0 <= plank < span
+      and old @has_plank(plank)
+      and not is_trodden
+      and not old @pieces.has(plank))
   claim if fails { identical(self, old self) } else { not @has_plank(plank) }
   claim every other: Int { other == plank or @has_plank(other) == old @has_plank(other) }
-  claim @yaks == old @yaks
+  claim @yaks == old @yaks and identical(@pieces, old @pieces)
 
   if not (0 <= plank < span) { fail Refusal.nailed_down }
   if @gaps.has(plank) { fail Refusal.already_out }
   if @yaks.find_where(yak => yak.stands_on(plank)) is some(yak) { fail Refusal.under_hoof(yak) }
+  if @pieces.has(plank) { fail Refusal.under_piece }
   @gaps.add(plank)
 }
 
@@ -77,19 +105,49 @@ pub fn Crossing.put_back(edit self, plank: Int) {
     @has_plank(other) == (other == plank or old @has_plank(other))
   }
 
-  claim @yaks == old @yaks
+  claim @yaks == old @yaks and identical(@pieces, old @pieces)
 
   _ = @gaps.swap_remove(plank)
 }
 
 pub fn Crossing.mend(edit self) {
   claim every plank: Int { @has_plank(plank) }
-  claim @yaks == old @yaks
+  claim @yaks == old @yaks and identical(@pieces, old @pieces)
 
   @gaps = Set()
 }
 
-// A plank is within reach if it's there, the leg gets to it, and it isn't crowding another yak.
+pub fn Crossing.has_room_for_piece(self, plank: Int) -> Bool {
+  claim result == is_free(self, plank)
+
+  0 <= plank < span
+    and @has_footing(plank)
+    and not @yaks.any(yak => Leg.all.any(leg => yak.plank(leg) == plank))
+}
+
+// Where a piece that comes down at a plank settles, unless it's lost.
+pub fn Crossing.resting_place(self, plank: Int) -> Int? {
+  claim is_resting_place(self, plank, result)
+
+  if not @has_plank(plank) { return none }
+  for distance in 0..=3 {
+    if @has_room_for_piece(plank - distance) { return plank - distance }
+    if @has_room_for_piece(plank + distance) { return plank + distance }
+  }
+
+  none
+}
+
+pub fn Crossing.lay(edit self, plank: Int, lying: Lying) {
+  proved require is_free(self, plank)
+
+  @pieces[plank] = lying
+}
+
+pub fn Crossing.pick_up(edit self, plank: Int) -> Lying? { @pieces.swap_remove(plank) }
+
+// A plank is within reach if it's there and bare, the leg gets to it, and it isn't crowding another
+// yak.
 fn Crossing.is_within_reach(self, yak: Int, leg: Leg, heading: Heading, plank: Int) -> Bool {
   claim result == is_in_reach(self, yak, leg, heading, plank)
 
@@ -100,7 +158,7 @@ fn Crossing.is_within_reach(self, yak: Int, leg: Leg, heading: Heading, plank: I
     :either => true
   }
 
-  is_on_the_way and @has_plank(plank) and stance.can_reach(leg, plank) and @has_room(yak, plank)
+  is_on_the_way and @has_footing(plank) and stance.can_reach(leg, plank) and @has_room(yak, plank)
 }
 
 fn Crossing.has_room(self, yak: Int, plank: Int) -> Bool {
@@ -160,10 +218,12 @@ pub fn Crossing.step(edit self, yak: Int, leg: Leg, intent: Intent, shake: Shake
     }
   }
 
-  // Whatever "within reach" means, no hoof is sent at a hole, or further than a leg goes, and no
-  // other hoof slides.
+  // Whatever "within reach" means, no hoof is sent at a hole or a piece, or further than a leg
+  // goes, and no other hoof slides.
   claim if result is some(chosen) {
-    not @gaps.has(chosen) and (chosen - old @yaks[yak].plank(leg)).abs() <= @yaks[yak].reach
+    not @gaps.has(chosen)
+      and not @pieces.has(chosen)
+      and (chosen - old @yaks[yak].plank(leg)).abs() <= @yaks[yak].reach
   }
 
   claim every other: Leg {
@@ -204,7 +264,9 @@ pub proof fn no_hoof_is_stranded(crossing: Crossing, yak: Int, leg: Leg, other: 
 
 // Adds a yak on the near bank, behind all the others, and at least `distance` from the bridge.
 pub fn Crossing.join(edit self, reach: Reach, distance: Size) {
-  claim @yaks.size == old @yaks.size + 1 and identical(@gaps, old @gaps)
+  claim @yaks.size == old @yaks.size + 1
+    and identical(@gaps, old @gaps)
+    and identical(@pieces, old @pieces)
   claim every i in 0..(old @yaks.size) { @yaks[i] == old @yaks[i] }
   claim @yaks.last() is some(newcomer)
     and newcomer.reach == reach

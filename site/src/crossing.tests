@@ -1,3 +1,5 @@
+import ./piece { Piece }
+
 const onward = Intent { heading: :forward, stride: 2, tolerance: 5 }
 
 // Its hind hooves are on plank -5, and its fore hooves on -1.
@@ -14,6 +16,12 @@ fn walk(edit crossing: Crossing, yak: Int, shake: Shake) {
       _ = crossing.land(yak)
     }
   }
+}
+
+pub fn litter(edit crossing: Crossing, plank: Int) {
+  piece = Piece { serial: plank, owner: :dolma, trip: 1 }
+  expect crossing.has_room_for_piece(plank)
+  crossing.lay(plank, Lying { piece, settled_at: 0.0, came_from: plank, moved_at: 0.0 })
 }
 
 test "a yak takes the steadiest plank that it can reach, and not a steadier one beyond" {
@@ -76,4 +84,47 @@ test "a yak crosses just those gaps that are narrower than its reach" (
   } else {
     expect crossing.yaks[0].front() == 2
   }
+}
+
+test "a plank with a piece on it can't be lifted out, until the piece is picked up" {
+  var crossing = Crossing()
+  litter(edit crossing, 9)
+  expect crossing.lift_out(9) fails Refusal.under_piece
+  expect crossing.pick_up(9)?.piece.serial == 9 and crossing.pick_up(9) is none
+  expect crossing.lift_out(9) succeeds
+}
+
+test "a piece that comes down where a hoof is heading settles beside it, unless that's a gap" {
+  var crossing = one_yak()
+  one_plank = Intent { ..onward, stride: 1 }
+  while crossing.yaks[0].front() < 27 {
+    _ = crossing.step(0, crossing.yaks[0].trailing_leg(), one_plank, Shake {})
+    _ = crossing.land(0)
+  }
+
+  for leg in [Leg.far_hind, :far_fore] {
+    _ = crossing.step(0, leg, one_plank, Shake {})
+    _ = crossing.land(0)
+  }
+
+  expect crossing.step(0, :near_fore, Intent { ..onward, stride: 3 }, Shake {}) == 30
+  expect crossing.resting_place(30) == 29
+
+  var snatched = copy crossing
+  snatched.lift_out(30)
+  expect snatched.resting_place(30) is none
+
+  litter(edit crossing, 29)
+  expect crossing.resting_place(30) == 31
+}
+
+test "a piece settles no more than three planks away, and never on a boardwalk" {
+  var crossing = Crossing()
+  expect [-4, -3, 0, 63, 66, 67].map(plank => crossing.resting_place(plank))
+    == [none, some(0), some(0), some(63), some(63), none]
+  litter(edit crossing, 20)
+  for plank in [18, 19, 21, 22, 23] { crossing.lift_out(plank) }
+  expect crossing.resting_place(20) == 17
+  litter(edit crossing, 17)
+  expect crossing.resting_place(20) is none
 }

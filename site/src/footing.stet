@@ -13,7 +13,7 @@ fn hue(shake: Int) -> Int { max(144 - 12 * shake, 0) }
 
 pub view Overlay(world: World) {
   for plank in 0..span {
-    if not world.crossing.has_plank(plank) { continue }
+    if not world.crossing.has_footing(plank) { continue }
     <path
       id="tint-{plank}"
       class="tint"
@@ -32,7 +32,7 @@ view Options(yak: Yak, world: World) {
 
   <g class="options coat-{yak.who.name}">
     for plank in yak.options {
-      if not world.crossing.has_plank(plank) { continue }
+      if not world.crossing.has_footing(plank) { continue }
       point = world.deck.point(plank)
       <circle class.chosen={chosen == plank} cx={point.x - 3.0} cy={point.y + 27.0} r="6.5"/>
     }

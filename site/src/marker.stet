@@ -42,6 +42,7 @@ pub fn press(plank: Int) {
     match refusal {
       :already_out => play.put_back(plank)
       :under_hoof(yak) => explain("{Who.all[yak].title} has a hoof on that plank.")
+      :under_piece => explain("There's a piece on that plank.")
       :nailed_down => explain("The boardwalk is nailed down.")
     }
   }

@@ -1,5 +1,5 @@
-// The README's words about a step, for claims to use. They're written from the hooves alone, with
-// their own numbers, and mustn't borrow the code's helpers, or one slip would change both.
+// The README's words about a step and a piece, for claims to use. They're written with their own
+// numbers, and mustn't borrow the code's helpers, or one slip would change both.
 import ./crossing { Crossing, Heading }
 import ./stance { Leg, Stance }
 import ./steadiness { Shake }
@@ -27,6 +27,7 @@ pub spec fn is_in_reach(
 ) -> Bool {
   stance = crossing.yaks[yak]
   crossing.has_plank(plank)
+    and not crossing.pieces.has(plank)
     and (heading != :forward or plank > stance.plank(leg))
     and (heading != :backward or plank < stance.plank(leg))
     and leg_gets_to(stance, leg, plank)
@@ -81,5 +82,34 @@ pub spec fn other_of_pair(leg: Leg) -> Leg {
     :far_hind => :near_hind
     :near_fore => :far_fore
     :far_fore => :near_fore
+  }
+}
+
+// A raised hoof's plank is the one that it's heading for.
+pub spec fn is_free(crossing: Crossing, plank: Int) -> Bool {
+  0 <= plank < 64
+    and crossing.has_plank(plank)
+    and not crossing.pieces.has(plank)
+    and every yak in crossing.yaks { every leg: Leg { yak.plank(leg) != plank } }
+}
+
+// Where a piece that comes down at `plank` ends up, with none for one that's lost.
+pub spec fn is_resting_place(crossing: Crossing, plank: Int, place: Int?) -> Bool {
+  match place {
+    some(chosen) => {
+      crossing.has_plank(plank)
+        and is_free(crossing, chosen)
+        and (chosen - plank).abs() <= 3
+        and every other: Int {
+          if is_free(crossing, other) {
+            (chosen - plank).abs() < (other - plank).abs()
+              or ((chosen - plank).abs() == (other - plank).abs() and chosen <= other)
+          }
+        }
+    }
+    none => {
+      not crossing.has_plank(plank)
+        or every other in (plank - 3)..=(plank + 3) { not is_free(crossing, other) }
+    }
   }
 }

@@ -207,7 +207,7 @@ fn Yak.reaction_to(self, leader: Leader) -> Mood? {
 fn Yak.gait(self, crossing: Crossing) -> Mood {
   stance = crossing.yaks[@number()]
   for plank in stance.back()..=(stance.front() + 1) {
-    if not crossing.has_plank(plank) { return :stretching }
+    if not crossing.has_footing(plank) { return :stretching }
   }
 
   if 2 * @unease > @who.tolerance { :shuffling } else { :walking }

@@ -1,3 +1,5 @@
+import ./crossing { litter }
+
 type Trial { yak: Yak, crossing: Crossing }
 
 // Pema has a reach of 3 and a tolerance of 6. She has walked a little way onto the bridge.
@@ -336,4 +338,29 @@ test "a yak feels the plank that it has just landed on, before it lifts another 
   expect trial.aim(Shake {}) == (Leg.near_hind, 14)
   while trial.stance().raised == :near_hind { _ = trial.aim(shaking(14, [level])) }
   expect trial.yak.mood == mood
+}
+
+test "a yak does at pieces just what it does at gaps, whether it's walking, backing or snatched" (
+  who: Who,
+  is_blocked: [Bool; 16],
+  snatches: [u8; 4],
+) {
+  var at_gaps = first_in_line(who), at_pieces = first_in_line(who)
+  for plank in 0..16 {
+    if not is_blocked[plank] { continue }
+    at_gaps.crossing.lift_out(plank)
+    litter(edit at_pieces.crossing, plank)
+  }
+
+  for tick in 0..256 {
+    if snatches.has(u8(tick)) and at_gaps.stance().raised is some(leg) {
+      plank = at_gaps.stance().plank(leg)
+      at_gaps.crossing.lift_out(plank) catch _ {}
+      at_pieces.crossing.lift_out(plank) catch _ {}
+    }
+
+    at_gaps.yak.advance(edit at_gaps.crossing, Shake {}, none, 0.1)
+    at_pieces.yak.advance(edit at_pieces.crossing, Shake {}, none, 0.1)
+    expect at_pieces.yak == at_gaps.yak and at_pieces.stance() == at_gaps.stance()
+  }
 }
