@@ -60,8 +60,8 @@ To run it you need Node 22.15 or later, and to test it, Chromium too.
 - A load *swings hard* when it's **more than 45 degrees** from hanging straight down. One bounce under
   a walking yak mid-bridge takes it past 50, and on a taut bridge that's left alone it stays under 35.
 - A load that swings hard throws one piece, the way that it's swinging, and at most once in two
-  seconds. A kneeling yak never spills. The first piece goes four planks past the hooves, the second
-  three and the last two, and each is in the air for 0.8 seconds.
+  seconds. A kneeling yak never spills. The first piece goes three planks past the hooves, the second
+  two and the last one, and each is in the air for 0.8 seconds.
 - A plank is *free* if it's one of the bridge's, is in, has no piece, and has no hoof on it or heading
   for it. A piece that comes down on a gap is lost. Otherwise it settles on the nearest free plank
   within three, the left one on a tie, and with none it's lost. That goes for the boardwalks too.

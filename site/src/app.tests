@@ -45,9 +45,9 @@ test "a load is delivered as its crossing is counted" {
     "Carries 3 eggs",
     "Carries 3 pots",
   ]
-  expect tab.texts(css(".pieces")) == ["0 delivered"]
+  expect tab.texts(css(".pieces")) == ["0 delivered, 0 lost"]
   expect becomes_true(12s, () => tab.texts(css(".tally")) == ["1 safe crossing"])
-  expect tab.texts(css(".pieces")) == ["3 delivered"] and tab.count(css("#pema .goods")) == 0
+  expect tab.texts(css(".pieces")) == ["3 delivered, 0 lost"] and tab.count(css("#pema .goods")) == 0
   expect tab.texts(css("#about-pema .carries")) == ["Carries 0 tea bricks"]
 }
 

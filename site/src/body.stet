@@ -1,9 +1,13 @@
-// How a yak's body rides on its hooves. None of this affects where it steps.
+// How a yak's body rides on its hooves. None of this affects where it steps, unless its load spills.
 import ./deck { Deck }
 import ./geometry { Point, approach }
 import ./herd { Mood }
 import ./stance { Leg, Stance }
 import ./yak { Yak }
+
+// A load that swings further than this many degrees throws a piece. Walking takes it to about 33 at
+// most, and a bounce from right underneath to over 50.
+const hard_swing = 45.0
 
 // `crouch` lowers the hips, `lean` moves them forward, and `nod` lowers the head, in degrees.
 pub data Posture { crouch: F64 = 0.0, lean: F64 = 0.0, nod: F64 = 0.0 }
@@ -78,7 +82,9 @@ pub fn Body.squash(self, ground: Ground) -> F64 {
   (@bounce.value - ground.middle.y).clamp(-8.0, 8.0)
 }
 
-// The load's angle from hanging straight down, in radians. Its straps stop it at 1.
+// The load's angle from hanging straight down, in radians, which is positive as it swings back. Its straps stop it at 1.
 pub fn Body.sway(self) -> F64 { @load.value.tanh() }
+
+pub fn Body.swings_hard(self) -> Bool { @sway().abs().to_degrees() > hard_swing }
 
 pub fn Body.sway_speed(self) -> F64 { @load.speed }

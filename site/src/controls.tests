@@ -4,12 +4,17 @@ import ./reading { numbers, open_page, plank_point, position }
 with test_tabs
 
 test "the yaks stop for a bounce, and walk on when the bridge has settled" {
+  set_time_limit(120s)
   tab = open_page()
   expect tab.count(css(".yak.walking")) == 5
   tab.click("Bounce")
   wait(1s)
   expect tab.count(css("#momo.bracing")) == 1
   wait(20s)
+  expect tab.count(css(".yak.walking, .yak.queueing, .yak.stretching")) == 5
+
+  // By now the pieces that they were stretching over have rolled off.
+  wait(4s)
   expect tab.count(css(".yak.walking, .yak.queueing")) == 5
 }
 

@@ -144,7 +144,11 @@ pub fn Crossing.lay(edit self, plank: Int, lying: Lying) {
   @pieces[plank] = lying
 }
 
-pub fn Crossing.pick_up(edit self, plank: Int) -> Lying? { @pieces.swap_remove(plank) }
+pub fn Crossing.pick_up(edit self, plank: Int) -> Lying {
+  proved require @pieces.has(plank)
+
+  @pieces.swap_remove(plank) else panic("the plank has a piece")
+}
 
 // A plank is within reach if it's there and bare, the leg gets to it, and it isn't crowding another
 // yak.

@@ -90,7 +90,7 @@ test "a plank with a piece on it can't be lifted out, until the piece is picked 
   var crossing = Crossing()
   litter(edit crossing, 9)
   expect crossing.lift_out(9) fails Refusal.under_piece
-  expect crossing.pick_up(9)?.piece.serial == 9 and crossing.pick_up(9) is none
+  expect crossing.pick_up(9).piece.serial == 9
   expect crossing.lift_out(9) succeeds
 }
 

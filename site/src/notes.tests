@@ -13,7 +13,7 @@ test "the notes start blank, and remember who was first to brace" {
   wait(2s)
   tab.press("?")
   expect tab.is_visible("Momo braced first.")
-    and tab.is_visible("Lift out one plank ahead of a yak.")
+    and tab.is_visible("Keep a yak waiting at that gap.")
   tab.press("escape")
   expect not tab.is_visible(role(:dialog))
 }

@@ -65,6 +65,10 @@ pub fn Pose.new(body: Body, yak: Yak, stance: Stance, deck: Deck) -> Pose {
   pose
 }
 
+pub fn Pose.saddle(self) -> Point {
+  @center.plus(Point(-12.0, -46.0).times(@scale).turned(@pitch.to_radians()))
+}
+
 fn Pose.limb(self, leg: Leg, hoof: Point, is_down: Bool, deck: Deck) -> Limb {
   pitch = @pitch.to_radians()
   forward = if leg.is_fore { 1.0 } else { -1.0 }

@@ -92,6 +92,17 @@ fn World.tick(edit self, seconds: F64) {
 
   @deck.advance(seconds)
   @shake = @deck.shake()
+  for who in Who.all { @swing_load(who) }
+  @cargo.advance(edit @crossing, @deck)
+}
+
+// A piece goes the way that the load is swinging. Each falls shorter than the last, so they
+// scatter.
+fn World.swing_load(edit self, who: Who) {
+  if not @body(who).swings_hard() or @yak(who).mood == :kneeling { return }
+  (stance, distance) = (@stance(who), @cargo.load(who).carried)
+  plank = if @body(who).sway() > 0.0 { stance.back() - distance } else { stance.front() + distance }
+  @cargo.spill(who, @pose(who).saddle(), plank, @deck.time)
 }
 
 fn World.leader_of(self, who: Who) -> Leader? {

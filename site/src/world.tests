@@ -314,6 +314,7 @@ test "left alone for three minutes, the caravan delivers three pieces for each s
   for _ in 0..(180 * 60) {
     world.tick(longest_tick)
     expect world.cargo.delivered() == 3 * world.crossings()
+    expect world.cargo.spills == 0 and world.cargo.lost() == 0
     for who in Who.all {
       expect world.cargo.load(who).carried == if is_across(world.stance(who)) { 0 } else { 3 }
     }
@@ -332,4 +333,110 @@ test "without spills, the yaks walk as they always have" {
   world.advance(50.0)
   expect Who.all.flat_map(who => Leg.all.map(leg => world.stance(who).plank(leg)))
     == [45, 49, 45, 47, 10, 13, 8, 11, -8, -3, -8, -6, 75, 77, 73, 77, 59, 63, 60, 63]
+}
+
+fn walk_to(edit world: World, who: Who, plank: Int) {
+  while not world.body(who).x.is_near(plank_x(plank), 10.0) { world.tick(longest_tick) }
+}
+
+// This is as hard as the Bounce button.
+fn bounce_under(edit world: World, who: Who) {
+  world.deck.thump(plank_at(world.body(who).x), 620.0)
+}
+
+test "one bounce under a yak that's walking mid-bridge throws one piece, at any point in its stride" {
+  set_time_limit(120s)
+  who = each(Who.all)
+  var walking = under_way()
+  walk_to(edit walking, who, 30)
+  for _ in 0..30 {
+    walking.advance(0.1)
+    var world = copy walking
+    expect world.yak(who).mood == :walking
+    bounce_under(edit world, who)
+    world.advance(2.5)
+    expect world.cargo.load(who).carried == 2
+    expect world.crossing.pieces.count((_, lying) => lying.piece.owner == who) == 1
+  }
+}
+
+test "a taut bridge that nobody jiggles keeps every load well short of spilling, whatever its gaps" (
+  is_out: [Bool; 64],
+  are_gaps_narrow: Bool,
+) {
+  set_time_limit(120s)
+  var world = under_way()
+  for frame in 0..2400 {
+    if frame == 1200 { world.mend() }
+    if frame % 400 == 0 {
+      for plank in 0..span {
+        if are_gaps_narrow and not world.crossing.has_plank(plank - 1) { continue }
+        if is_out[(plank + frame / 1200) % span] { try_to_lift(edit world, plank) }
+      }
+    }
+
+    world.tick(longest_tick)
+    expect Who.all.all(who => world.body(who).sway().abs().to_degrees() < 40.0)
+  }
+
+  expect world.cargo.spills == 0
+}
+
+test "however it's bounced, Norbu spills near his hooves, two seconds apart, and never kneeling" {
+  frames_between_bounces = each(1, 20, 45, 58, 130)
+  var world = under_way(), spill_frames = List<Int>(), held_on_kneeling = false
+  walk_to(edit world, :norbu, 32)
+  for frame in 0..900 {
+    if frame % frames_between_bounces == 0 { bounce_under(edit world, :norbu) }
+    carried = world.cargo.load(:norbu).carried
+    world.tick(longest_tick)
+    is_kneeling = world.yak(:norbu).mood == :kneeling
+    if is_kneeling and carried > 0 and world.body(:norbu).swings_hard() { held_on_kneeling = true }
+    if world.cargo.load(:norbu).carried == carried { continue }
+    expect world.cargo.load(:norbu).carried == carried - 1 and not is_kneeling
+    expect spill_frames.all(earlier => frame - earlier >= 120)
+    flight =
+      world.cargo.flights.last_where(one => one.piece.owner == :norbu) else panic("it's in the air")
+    expect Leg.all.any(leg => (flight.plank - world.stance(:norbu).plank(leg)).abs() <= 4)
+    spill_frames.push(frame)
+  }
+
+  if frames_between_bounces == 58 { expect spill_frames.size == 1 and held_on_kneeling }
+  if frames_between_bounces == 130 { expect spill_frames.size == 3 }
+}
+
+// Has a yak throw a piece at a plank, as though its load had swung.
+fn throw(edit world: World, who: Who, plank: Int) {
+  world.cargo.spill(who, world.pose(who).saddle(), plank, world.deck.time)
+}
+
+test "a piece is lost if the plank that it's flying toward is lifted out before it comes down" {
+  var world = under_way()
+  throw(edit world, :momo, 44)
+  world.advance(0.7)
+  world.lift_out(44)
+  expect world.cargo.flights.size == 1 and world.cargo.lost() == 0
+  world.advance(0.2)
+  expect world.cargo.flights.is_empty() and world.crossing.pieces.is_empty()
+  expect world.cargo.lost() == 1 and world.cargo.falls.size == 1
+  world.advance(2.0)
+  expect world.cargo.lost() == 1 and world.cargo.falls.is_empty()
+}
+
+test "pieces that come down on one plank in the same tick settle side by side" {
+  var world = under_way()
+  for who in [Who.pema, :momo, :norbu] { throw(edit world, who, 44) }
+  world.advance(0.9)
+  expect [43, 44, 45].map(plank => world.crossing.pieces[plank].piece.owner)
+    == [Who.momo, :pema, :norbu]
+}
+
+test "a piece rolls off twenty seconds after it settles, and its plank can be trodden again" {
+  var world = World()
+  throw(edit world, :pema, 50)
+  while world.crossing.pieces.is_empty() { world.tick(longest_tick) }
+  world.advance(19.95)
+  expect not world.crossing.has_footing(50) and world.cargo.lost() == 0
+  world.advance(0.1)
+  expect world.crossing.has_footing(50) and world.cargo.lost() == 1
 }
