@@ -34,7 +34,9 @@ view Page() {
           <p class="tally">
             "{play.world.crossings().with_noun("safe crossing", "safe crossings")}"
           </p>
-          <p class="pieces">"{play.world.cargo.delivered()} delivered, {play.world.cargo.lost()} lost"</p>
+          <p class="pieces">
+            "{play.world.cargo.delivered()} delivered, {play.world.cargo.lost()} lost"
+          </p>
         </div>
         if footing.is_shown { <footing.Legend/> }
         if play.followed is not none {

@@ -47,7 +47,8 @@ test "a load is delivered as its crossing is counted" {
   ]
   expect tab.texts(css(".pieces")) == ["0 delivered, 0 lost"]
   expect becomes_true(12s, () => tab.texts(css(".tally")) == ["1 safe crossing"])
-  expect tab.texts(css(".pieces")) == ["3 delivered, 0 lost"] and tab.count(css("#pema .goods")) == 0
+  expect tab.texts(css(".pieces")) == ["3 delivered, 0 lost"]
+    and tab.count(css("#pema .goods")) == 0
   expect tab.texts(css("#about-pema .carries")) == ["Carries 0 tea bricks"]
 }
 

@@ -1,4 +1,5 @@
-// How a yak's body rides on its hooves. None of this affects where it steps, unless its load spills.
+// How a yak's body rides on its hooves. None of this affects where it steps, unless its load
+// spills.
 import ./deck { Deck }
 import ./geometry { Point, approach }
 import ./herd { Mood }
@@ -82,7 +83,8 @@ pub fn Body.squash(self, ground: Ground) -> F64 {
   (@bounce.value - ground.middle.y).clamp(-8.0, 8.0)
 }
 
-// The load's angle from hanging straight down, in radians, which is positive as it swings back. Its straps stop it at 1.
+// The load's angle from hanging straight down, in radians, which is positive as it swings back. Its
+// straps stop it at 1.
 pub fn Body.sway(self) -> F64 { @load.value.tanh() }
 
 pub fn Body.swings_hard(self) -> Bool { @sway().abs().to_degrees() > hard_swing }

@@ -77,7 +77,8 @@ fn Cargo.land_first(edit self, edit crossing: Crossing, deck: Deck) {
   flight = @flights.remove(0)
   (piece, now) = (flight.piece, deck.time)
   match crossing.resting_place(flight.plank) {
-    some(plank) => crossing.lay(plank, Lying { piece, settled_at: now, came_from: flight.plank, moved_at: now })
+    some(plank) =>
+      crossing.lay(plank, Lying { piece, settled_at: now, came_from: flight.plank, moved_at: now })
     none => @lose(piece, flight.plank, deck)
   }
 }

@@ -12,8 +12,7 @@ test "the notes start blank, and remember who was first to brace" {
   expect tab.texts(css(".seen-count")) == ["1/6"]
   wait(2s)
   tab.press("?")
-  expect tab.is_visible("Momo braced first.")
-    and tab.is_visible("Keep a yak waiting at that gap.")
+  expect tab.is_visible("Momo braced first.") and tab.is_visible("Keep a yak waiting at that gap.")
   tab.press("escape")
   expect not tab.is_visible(role(:dialog))
 }

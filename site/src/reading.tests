@@ -1,5 +1,5 @@
 // Helpers that read the picture back.
-import test_tabs { BrowserTab, css, open_tab }
+import test_tabs { BrowserTab, becomes_true, css, open_tab, wait }
 import ./herd { Who }
 import ./stance { Leg }
 import ./geometry { Point }
@@ -48,4 +48,18 @@ pub fn pick(tab: BrowserTab, plank: Int) {
   for _ in 0..=(plank - 32).abs() {
     tab.press(if plank < 32 { "left" } else { "right" })
   }
+}
+
+// Bounces the bridge as Norbu reaches the middle, and returns as his salt bag settles.
+pub fn spill_salt() -> BrowserTab {
+  tab = open_page()
+  wait(11s)
+  tab.click("Bounce")
+  expect becomes_true(2s, () => tab.count(css(".lying.coat-norbu")) == 1)
+  tab
+}
+
+pub fn plank_with_piece(tab: BrowserTab, who: Who) -> Int {
+  id = tab.attribute(css(".lying.coat-{who.name}"), "id") else panic("a piece has an id")
+  id.strip_prefix("piece-")?.to_int() else panic("the id names a plank")
 }

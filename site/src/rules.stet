@@ -90,7 +90,9 @@ pub spec fn is_free(crossing: Crossing, plank: Int) -> Bool {
   0 <= plank < 64
     and crossing.has_plank(plank)
     and not crossing.pieces.has(plank)
-    and every yak in crossing.yaks { every leg: Leg { yak.plank(leg) != plank } }
+    and every yak in crossing.yaks {
+      every leg: Leg { yak.plank(leg) != plank }
+    }
 }
 
 // Where a piece that comes down at `plank` ends up, with none for one that's lost.

@@ -9,6 +9,7 @@ import ./geometry { Point }
 import ./pose { Pose }
 import ./yak { Yak }
 import ./scenery { Backdrop }
+import ./spillage { Spillage }
 
 pub view Stage() {
   <svg
@@ -45,6 +46,7 @@ pub view Stage() {
       />
       if yak.mood is not :walking | :queueing { <Bubble yak={yak} pose={pose}/> }
     }
+    <Spillage world={play.world}/>
     <Marker/>
     <TugRope/>
   </svg>
