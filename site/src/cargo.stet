@@ -4,10 +4,15 @@ import ./deck { Deck }
 import ./geometry { Point }
 import ./herd { Who }
 import ./piece { Fall, Flight, Lying, Piece, fall_time, flight_time, lying_time }
+import ./steadiness { Shake }
 
 pub const full_load = 3
 
 const seconds_between_spills = 2.0
+const seconds_between_hops = 0.5
+
+// This much shake makes a piece hop. It's more than any yak will walk on.
+const hard_shake = 12
 
 // One yak's account. `trips` is how often it has set out, and `has_crossed` is for the latest time.
 pub data Load {
@@ -63,9 +68,9 @@ pub fn Cargo.spill(edit self, who: Who, from: Point, plank: Int, now: F64) {
   @spills += 1
 }
 
-pub fn Cargo.advance(edit self, edit crossing: Crossing, deck: Deck) {
+pub fn Cargo.advance(edit self, edit crossing: Crossing, deck: Deck, shake: Shake) {
   @falls.retain(fall => deck.time - fall.lost_at < fall_time)
-  for plank in 0..span { @tumble(edit crossing, deck, plank) }
+  for plank in 0..span { @tumble(edit crossing, deck, shake, plank) }
 
   // Every flight is as long as any other, so they end in the order that they began.
   while not @flights.is_empty() and deck.time - @flights[0].thrown_at >= flight_time {
@@ -83,10 +88,20 @@ fn Cargo.land_first(edit self, edit crossing: Crossing, deck: Deck) {
   }
 }
 
-fn Cargo.tumble(edit self, edit crossing: Crossing, deck: Deck, plank: Int) {
+fn Cargo.tumble(edit self, edit crossing: Crossing, deck: Deck, shake: Shake, plank: Int) {
   lying = crossing.pieces.get(plank) else return
   if deck.time - lying.settled_at >= lying_time {
     @lose(crossing.pick_up(plank).piece, plank, deck)
+    return
+  }
+
+  if shake.at(plank) < hard_shake or deck.time - lying.moved_at < seconds_between_hops { return }
+  next = deck.downhill_from(plank) else return
+  if not crossing.has_plank(next) {
+    @lose(crossing.pick_up(plank).piece, next, deck)
+  } else if crossing.has_room_for_piece(next) {
+    hopper = crossing.pick_up(plank)
+    crossing.lay(next, Lying { ..hopper, came_from: plank, moved_at: deck.time })
   }
 }
 

@@ -81,6 +81,12 @@ pub fn Deck.y_at(self, x: F64) -> F64 {
 
 pub fn Deck.slope(self, plank: Int) -> F64 { (@y(plank + 1) - @y(plank - 1)) / (2.0 * plank_width) }
 
+// The lower of the two planks beside this one, unless they're level.
+pub fn Deck.downhill_from(self, plank: Int) -> Int? {
+  (left, right) = (@y(plank - 1), @y(plank + 1))
+  if right > left { plank + 1 } else if left > right { plank - 1 } else { none }
+}
+
 pub fn Deck.slack(self, cable: Cable) -> Percent { @slacks[Int(cable)] }
 
 pub fn Deck.slacken(edit self, cable: Cable, slack: Percent) { @slacks[Int(cable)] = slack }

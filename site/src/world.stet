@@ -93,7 +93,7 @@ fn World.tick(edit self, seconds: F64) {
   @deck.advance(seconds)
   @shake = @deck.shake()
   for who in Who.all { @swing_load(who) }
-  @cargo.advance(edit @crossing, @deck)
+  @cargo.advance(edit @crossing, @deck, @shake)
 }
 
 // A piece goes the way that the load is swinging. Each falls shorter than the last, so they

@@ -440,3 +440,16 @@ test "a piece rolls off twenty seconds after it settles, and its plank can be tr
   world.advance(0.1)
   expect world.crossing.has_footing(50) and world.cargo.lost() == 1
 }
+
+test "bouncing the bridge jiggles a piece downhill" {
+  var world = World()
+  throw(edit world, :tashi, 54)
+  world.advance(1.5)
+  expect world.crossing.pieces.keys() == [54]
+  for _ in 0..4 {
+    world.deck.thump(44, 620.0)
+    world.advance(1.5)
+  }
+
+  expect world.crossing.pieces.size == 1 and world.crossing.pieces.keys()[0] < 52
+}
