@@ -68,6 +68,22 @@ pub fn Cargo.spill(edit self, who: Who, from: Point, plank: Int, now: F64) {
   @spills += 1
 }
 
+// Whether its yak is still on the trip that it was spilled on.
+pub fn Cargo.is_awaited(self, piece: Piece) -> Bool {
+  load = @load(piece.owner)
+  piece.trip == load.trips and not load.has_crossed
+}
+
+pub fn Cargo.rescue(edit self, edit crossing: Crossing, plank: Int) {
+  if not crossing.pieces.has(plank) { return }
+  piece = crossing.pick_up(plank).piece
+  if @is_awaited(piece) {
+    @loads[Int(piece.owner)].carried += 1
+  } else {
+    @loads[Int(piece.owner)].delivered += 1
+  }
+}
+
 pub fn Cargo.advance(edit self, edit crossing: Crossing, deck: Deck, shake: Shake) {
   @falls.retain(fall => deck.time - fall.lost_at < fall_time)
   for plank in 0..span { @tumble(edit crossing, deck, shake, plank) }

@@ -15,7 +15,7 @@ pub view Controls() {
       </button>
       <button
         disabled={not play.world.needs_mending()}
-        data-tip="Put every plank back, and tighten both cables"
+        data-tip="Put every plank back, tighten both cables, and rescue every piece on the deck"
         on.click={play.mend()}
       >
         <Icon name={icons.hammer}/>"Mend"

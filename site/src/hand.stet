@@ -35,7 +35,7 @@ var drag: PointerEvent? = none
 // stored.
 pub live tug = @drag.map(event => scene_point(event)) else pulled_point()
 
-// The plank of the bridge that a click would lift out or put back.
+// The plank of the bridge that a click would press.
 pub live pointed = plank_to_click()
 
 fn scene_point(event: PointerEvent) -> Point {

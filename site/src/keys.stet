@@ -31,7 +31,8 @@ pub fn press(event: KeyEvent) {
 pub view KeyGuide() {
   <shortcuts.Sheet commands={commands}/>
   <p class="muted">
-    "With the picture in focus, ← and → pick a plank, and Enter lifts it out or puts it back. "
+    "With the picture in focus, ← and → pick a plank, and Enter lifts it out, puts it back "
+    "or rescues the piece on it. "
     "Hold ↑ or ↓ to tug the bridge there."
   </p>
 }

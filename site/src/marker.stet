@@ -1,4 +1,4 @@
-// The marker that picks out one plank, for the pointer or the keyboard, and lifting that plank.
+// The marker that picks out one plank, for the pointer or the keyboard, and pressing that plank.
 import widgets/toasts
 import ./crossing { span }
 import ./deck { plank_at }
@@ -17,6 +17,10 @@ live offer = @marked.map(plank => describe(play.world, plank)) else ""
 
 fn describe(world: World, plank: Int) -> Text {
   if not world.crossing.has_plank(plank) { return "Put back" }
+  if world.crossing.pieces.get(plank) is some(lying) {
+    return "Rescue the {lying.piece.owner.goods()}"
+  }
+
   owner = Who.all.first_where(who => world.stance(who).stands_on(plank)) else return "Lift out"
   "{owner.title} is on it"
 }
@@ -42,7 +46,7 @@ pub fn press(plank: Int) {
     match refusal {
       :already_out => play.put_back(plank)
       :under_hoof(yak) => explain("{Who.all[yak].title} has a hoof on that plank.")
-      :under_piece => explain("There's a piece on that plank.")
+      :under_piece => play.rescue(plank)
       :nailed_down => explain("The boardwalk is nailed down.")
     }
   }

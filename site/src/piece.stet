@@ -17,3 +17,6 @@ pub data Lying { piece: Piece, settled_at: F64, came_from: Int, moved_at: F64 }
 
 // A piece that's already counted as lost, and can still be seen on its way to the river.
 pub data Fall { piece: Piece, from: Point, lost_at: F64 }
+
+// A rescued piece, which is already counted as carried or delivered, and is seen flying there.
+pub data Homecoming { piece: Piece, from: Point, is_delivered: Bool, progress: F64 = 0.0 }

@@ -2,6 +2,7 @@
 import ./camera { Camera, close_up, whole_bridge }
 import ./herd { Who }
 import ./deck { Cable, Percent, plank_at }
+import ./piece { Homecoming }
 import ./world { World }
 
 // The page opens with the caravan well on its way.
@@ -12,8 +13,13 @@ const longest_frame = 0.1
 
 const bounce_speed = 620.0
 
+const homecoming_time = 0.6
+
 pub var world = under_way()
 pub var is_paused = false
+
+// These aren't part of the world, since they fly on through a pause.
+pub var homecomings: List<Homecoming> = []
 
 // On a phone, the whole bridge is too small to play with.
 pub var followed: Who? = if Window.size().0 < 700 { :norbu } else { none }
@@ -41,7 +47,13 @@ task run_clock {
     last_frame = now
     if not @is_paused { @world.advance(seconds) }
     @camera.glide(framing(@world, @followed), seconds)
+    if not @homecomings.is_empty() { fly_home(seconds) }
   }
+}
+
+fn fly_home(seconds: F64) {
+  for edit homecoming in @homecomings { homecoming.progress += seconds / homecoming_time }
+  @homecomings.retain(homecoming => homecoming.progress < 1.0)
 }
 
 pub fn follow(who: Who?) { @followed = who }
@@ -71,4 +83,18 @@ pub fn lift_out(plank: Int) { @world.lift_out(plank) }
 
 pub fn put_back(plank: Int) { @world.put_back(plank) }
 
-pub fn mend() { @world.mend() }
+pub fn rescue(plank: Int) {
+  show_rescue(plank)
+  @world.rescue(plank)
+}
+
+pub fn mend() {
+  for plank in @world.crossing.pieces.keys() { show_rescue(plank) }
+  @world.mend()
+}
+
+fn show_rescue(plank: Int) {
+  piece = @world.crossing.pieces[plank].piece
+  is_delivered = not @world.cargo.is_awaited(piece)
+  @homecomings.push(Homecoming { piece, from: @world.deck.point(plank), is_delivered })
+}

@@ -3,16 +3,18 @@ import ./deck { Deck }
 import ./geometry { Point }
 import ./herd { Who }
 import ./loads { Goods }
-import ./piece { Fall, Flight, Lying, fall_time, flight_time, lying_time }
+import ./piece { Fall, Flight, Homecoming, Lying, fall_time, flight_time, lying_time }
 import ./world { World }
 
 const teeter_time = 3.0
 const hop_time = 0.25
 
+const far_bank = Point(1380.0, -10.0)
+
 // A piece is drawn on a disc of its yak's color, which sets it off from legs and planks.
 const disc_radius = 17.0
 
-pub view Spillage(world: World) {
+pub view Spillage(world: World, homecomings: [Homecoming]) {
   for plank, lying in world.crossing.pieces key plank {
     <OnPlank plank={plank} lying={lying} deck={world.deck}/>
   }
@@ -21,6 +23,9 @@ pub view Spillage(world: World) {
   }
   for fall in world.cargo.falls key fall.piece.serial {
     <Falling fall={fall} now={world.deck.time}/>
+  }
+  for homecoming in homecomings key homecoming.piece.serial {
+    <FlyingHome homecoming={homecoming} world={world}/>
   }
 }
 
@@ -66,6 +71,20 @@ view Falling(fall: Fall, now: F64) {
     transform="translate({at.svg()}) scale({(1.0 - 0.85 * part).to_fixed(2)})"
   >
     <Token who={fall.piece.owner} spin={540.0 * part}/>
+  </g>
+}
+
+// The load shows it already, so it shrinks into that as it arrives.
+view FlyingHome(homecoming: Homecoming, world: World) {
+  (who, part) = (homecoming.piece.owner, homecoming.progress)
+  home = if homecoming.is_delivered { far_bank } else { world.pose(who).saddle() }
+  at = arc(homecoming.from, home, 70.0, part)
+
+  <g
+    class="rescued coat-{who.name}"
+    transform="translate({at.svg()}) scale({(1.0 - 0.6 * part * part).to_fixed(2)})"
+  >
+    <Token who={who} spin={-360.0 * part}/>
   </g>
 }
 

@@ -1,6 +1,8 @@
 import test_tabs { becomes_true, css, wait }
 import ./geometry { Point }
-import ./reading { numbers, open_page, plank_point, plank_with_piece, position, spill_salt }
+import ./reading {
+  click_at, numbers, open_page, pick, plank_point, plank_with_piece, point_to, position, spill_salt,
+}
 
 with test_tabs
 
@@ -66,4 +68,45 @@ test "Footing never shows a plank with a piece as in reach" {
   }
 
   expect rings_beyond > 0
+}
+
+test "in a pause, a click or Enter rescues a piece as the marker says, and a second lifts the plank" {
+  set_time_limit(120s)
+  tab = spill_salt()
+  wait(300ms)
+  tab.click("Pause")
+  plank = plank_with_piece(tab, :norbu)
+  by_key = each(true, false)
+  if by_key { pick(tab, plank) } else { point_to(tab, plank_point(tab, plank)) }
+  expect tab.texts(css(".marker")) == ["Rescue the salt bag"]
+  if by_key { tab.press("enter") } else { click_at(tab, plank_point(tab, plank)) }
+  expect tab.count(css(".plank.out, .lying.coat-norbu")) == 0 and tab.is_visible("Resume")
+  expect tab.count(css("#norbu .goods")) == 3
+  expect tab.texts(css("#about-norbu .carries, .marker")) == ["Lift out", "Carries 3 salt bags"]
+
+  // It flies from the plank to Norbu's back.
+  expect position(tab, ".rescued").distance(plank_point(tab, plank)) < 1.0
+  wait(500ms)
+  saddle = position(tab, "#norbu .trunk").minus(Point(15.0, 57.0))
+  expect position(tab, ".rescued").distance(saddle) < 45.0
+  wait(200ms)
+  expect tab.count(css(".rescued")) == 0
+
+  if by_key { tab.press("enter") } else { click_at(tab, plank_point(tab, plank)) }
+  expect tab.attribute(css(".plank.out"), "id") == "plank-{plank}"
+}
+
+test "Mend is enabled by pieces alone, and gives each back to its yak" {
+  set_time_limit(120s)
+  tab = spill_salt()
+  wait(3s)
+  expect tab.count(css(".lying.coat-dolma, .lying.coat-norbu")) == 2
+  expect tab.texts(css(".pieces")) == ["3 delivered, 0 lost"]
+  tab.click("Mend")
+  expect tab.count(css(".lying")) == 0
+    and tab.count(css(".rescued")) == 2
+    and tab.is_disabled("Mend")
+  expect tab.texts(css("#about-norbu .carries, #about-dolma .carries"))
+    == ["Carries 3 salt bags", "Carries 3 eggs"]
+  expect tab.texts(css(".pieces")) == ["3 delivered, 0 lost"]
 }

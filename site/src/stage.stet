@@ -18,7 +18,7 @@ pub view Stage() {
     viewBox={play.camera.view_box()}
     class.pointing={marker.marked is not none}
     role="application"
-    aria-label="The footbridge. The left and right arrows pick a plank, and Enter lifts it out or puts it back. Hold the up or down arrow to tug it."
+    aria-label="The footbridge. The left and right arrows pick a plank, and Enter lifts it out, puts it back or rescues the piece on it. Hold the up or down arrow to tug it."
     tabindex="0"
     on.keydown.left.prevent={hand.nudge_marker(-1)}
     on.keydown.right.prevent={hand.nudge_marker(1)}
@@ -46,7 +46,7 @@ pub view Stage() {
       />
       if yak.mood is not :walking | :queueing { <Bubble yak={yak} pose={pose}/> }
     }
-    <Spillage world={play.world}/>
+    <Spillage world={play.world} homecomings={play.homecomings}/>
     <Marker/>
     <TugRope/>
   </svg>

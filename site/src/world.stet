@@ -56,12 +56,17 @@ pub fn World.lift_out(edit self, plank: Int) { @crossing.lift_out(plank) }
 
 pub fn World.put_back(edit self, plank: Int) { @crossing.put_back(plank) }
 
+pub fn World.rescue(edit self, plank: Int) { @cargo.rescue(edit @crossing, plank) }
+
 pub fn World.needs_mending(self) -> Bool {
-  @crossing.planks_out() > 0 or Cable.all.any(cable => @deck.slack(cable) > 0)
+  @crossing.planks_out() > 0
+    or not @crossing.pieces.is_empty()
+    or Cable.all.any(cable => @deck.slack(cable) > 0)
 }
 
 pub fn World.mend(edit self) {
   @crossing.mend()
+  for plank in 0..span { @rescue(plank) }
   for cable in Cable.all { @deck.slacken(cable, 0) }
 }
 

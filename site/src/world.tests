@@ -453,3 +453,66 @@ test "bouncing the bridge jiggles a piece downhill" {
 
   expect world.crossing.pieces.size == 1 and world.crossing.pieces.keys()[0] < 52
 }
+
+fn carried(world: World) -> List<Int> { Who.all.map(who => world.cargo.load(who).carried) }
+
+test "Momo waits at two pieces and backs up, and stretches past one once the other is rescued" {
+  var world = World()
+  walk_to(edit world, :momo, 15)
+  throw(edit world, :pema, 22)
+  throw(edit world, :norbu, 23)
+  while world.yak(:momo).mood != :waiting { world.tick(longest_tick) }
+  expect world.stance(:momo).front() == 21
+  world.advance(3.9)
+  expect world.yak(:momo).mood == :waiting
+  has_backed_up = each(false, true)
+  if has_backed_up {
+    world.advance(0.2)
+    expect world.yak(:momo).mood == :backing
+  }
+
+  expect world.lift_out(22) fails _
+  world.rescue(22)
+  expect world.crossing.has_plank(22) and world.crossing.pieces.keys() == [23]
+  var tapped_again = copy world
+  expect tapped_again.lift_out(22) succeeds
+
+  // If she has backed up, the piece's twenty seconds run out before her hind hooves are past.
+  last_leg = if has_backed_up { Leg.far_fore } else { :far_hind }
+  var has_stretched = false
+  while world.stance(:momo).foothold(last_leg) <= 23 {
+    world.tick(longest_tick)
+    expect world.crossing.pieces.has(23) and not world.stance(:momo).stands_on(23)
+    if world.yak(:momo).mood == :stretching { has_stretched = true }
+  }
+
+  expect has_stretched
+}
+
+test "a brick that's rescued after Pema has crossed is delivered, and she comes round with three" {
+  var world = under_way()
+  walk_to(edit world, :pema, 62)
+  throw(edit world, :pema, 57)
+  while world.crossings() == 0 { world.tick(longest_tick) }
+  expect world.cargo.delivered() == 2
+
+  is_late = each(false, true)
+  while is_late and world.stance(:pema).back() > 0 { world.tick(longest_tick) }
+  world.rescue(57)
+  expect world.cargo.delivered() == 3 and carried(world)[0] == if is_late { 3 } else { 0 }
+  while world.stance(:pema).back() > 0 { world.tick(longest_tick) }
+  expect world.cargo.delivered() == 3 and carried(world)[0] == 3
+}
+
+test "mending gives Dolma her egg and Tashi his pot, and leaves a piece that's still in the air" {
+  var world = under_way()
+  throw(edit world, :dolma, 26)
+  throw(edit world, :tashi, 44)
+  expect not world.needs_mending()
+  world.advance(1.0)
+  throw(edit world, :momo, 46)
+  expect world.needs_mending() and carried(world) == [3, 2, 3, 2, 2]
+  world.mend()
+  expect not world.needs_mending() and carried(world) == [3, 2, 3, 3, 3]
+  expect world.cargo.delivered() == 0 and world.cargo.lost() == 0 and world.cargo.flights.size == 1
+}
