@@ -73,6 +73,9 @@ To run it you need Node 22.15 or later, and to test it, Chromium too.
 - A tap or Enter on a plank with a piece rescues the piece, and leaves the plank in. It counts as
   carried at once, or as delivered if its yak has crossed since spilling it. It flies back even in a
   pause. Mend rescues every piece that's lying, and leaves any that's still in the air.
+- A piece is drawn at least 24 pixels wide, and a tap within 22 of its middle counts, unless that's
+  right on another plank's board. If the piece hops during a tap it's still rescued, and if it rolls
+  off, its plank stays in.
 - What a yak carries is delivered as its crossing is counted, and it comes round with three more.
 
 ## What's proved

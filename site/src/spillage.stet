@@ -1,9 +1,10 @@
-// Draws the pieces that are off their yaks.
+// Draws the pieces that are off their yaks, and says which one a tap is on.
 import ./deck { Deck }
 import ./geometry { Point }
 import ./herd { Who }
 import ./loads { Goods }
 import ./piece { Fall, Flight, Homecoming, Lying, fall_time, flight_time, lying_time }
+import ./play
 import ./world { World }
 
 const teeter_time = 3.0
@@ -13,6 +14,22 @@ const far_bank = Point(1380.0, -10.0)
 
 // A piece is drawn on a disc of its yak's color, which sets it off from legs and planks.
 const disc_radius = 17.0
+
+// However far off the camera is, a disc is this many pixels across, and a tap on it has this many.
+const least_disc_width = 24.0
+const least_target_width = 44.0
+
+live radius = max(disc_radius, least_disc_width / 2.0 * play.pixel)
+
+// The plank of the nearest lying piece that a tap here would hit.
+pub fn plank_of_piece_near(world: World, point: Point) -> Int? {
+  (plank, distance) = try world.crossing.pieces
+    .map((plank, lying) => {
+      (plank, place_of(lying, plank, world.deck).minus(Point(0.0, @radius)).distance(point))
+    })
+    .min_by(found => found.1)
+  if distance <= max(@radius, least_target_width / 2.0 * play.pixel) { plank } else { none }
+}
 
 pub view Spillage(world: World, homecomings: [Homecoming]) {
   for plank, lying in world.crossing.pieces key plank {
@@ -44,9 +61,13 @@ view InFlight(flight: Flight, deck: Deck) {
   </g>
 }
 
-view OnPlank(plank: Int, lying: Lying, deck: Deck) {
+fn place_of(lying: Lying, plank: Int, deck: Deck) -> Point {
   part = min((deck.time - lying.moved_at) / hop_time, 1.0)
-  at = arc(deck.point(lying.came_from), deck.point(plank), 14.0, part)
+  arc(deck.point(lying.came_from), deck.point(plank), 14.0, part)
+}
+
+view OnPlank(plank: Int, lying: Lying, deck: Deck) {
+  at = place_of(lying, plank, deck)
   teetered = deck.time - lying.settled_at - (lying_time - teeter_time)
   rocking = if teetered >= 0.0 { (16.0 + 8.0 * teetered) * (teetered * 13.0).sin() } else { 0.0 }
   tilt = deck.slope(plank).atan().to_degrees() + rocking
@@ -90,7 +111,7 @@ view FlyingHome(homecoming: Homecoming, world: World) {
 
 // It stands on the origin.
 view Token(who: Who, spin: F64) {
-  <g transform="translate(0 {-disc_radius}) rotate({spin.to_fixed(0)})">
+  <g transform="scale({(@radius / disc_radius).to_fixed(2)}) translate(0 {-disc_radius}) rotate({spin.to_fixed(0)})">
     <circle class="disc" r={disc_radius}/>
     <g transform="translate(0 10) scale(0.7)"><Goods who={who}/></g>
   </g>

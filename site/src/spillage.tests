@@ -1,4 +1,4 @@
-import test_tabs { becomes_true, css, wait }
+import test_tabs { becomes_true, css, open_blank_tab, wait }
 import ./geometry { Point }
 import ./reading {
   click_at, numbers, open_page, pick, plank_point, plank_with_piece, point_to, position, spill_salt,
@@ -109,4 +109,49 @@ test "Mend is enabled by pieces alone, and gives each back to its yak" {
   expect tab.texts(css("#about-norbu .carries, #about-dolma .carries"))
     == ["Carries 3 salt bags", "Carries 3 eggs"]
   expect tab.texts(css(".pieces")) == ["3 delivered, 0 lost"]
+}
+
+test "on a phone, a piece is big enough to see and to tap, and the plank beside it can still be lifted" {
+  set_time_limit(120s)
+  tab = open_blank_tab()
+  tab.add_touch_screen()
+  tab.resize(390, 800)
+  tab.visit("/")
+  tab.set_frame_rate(10)
+  tab.click("Bounce")
+  wait(2s)
+  tab.click("Pause")
+  if each(false, true) { tab.click("Whole bridge") }
+  wait(2s)
+  expect not tab.overflows_horizontally(css("html"))
+  expect tab.bounding_box(css(".lying.coat-norbu .disc")).width >= 24.0
+
+  plank = plank_with_piece(tab, :norbu)
+  beside = plank_point(tab, plank + 1)
+  tab.finger_down(css("#stage"), beside.x, beside.y)
+  tab.finger_up()
+  expect tab.attribute(css(".plank.out"), "id") == "plank-{plank + 1}"
+
+  // This is 18 pixels to one side, over another plank.
+  pixel = numbers(tab, "#stage", "viewBox")[2] / 390.0
+  wide = plank_point(tab, plank).plus(Point(18.0, -14.0).times(pixel))
+  tab.finger_down(css("#stage"), wide.x, wide.y)
+  tab.finger_up()
+  expect tab.count(css(".lying.coat-norbu")) == 0 and tab.count(css(".plank.out")) == 1
+  expect tab.texts(css("#about-norbu .carries")) == ["Carries 3 salt bags"]
+}
+
+test "a press on a piece lifts no plank, though the piece hops or rolls off before the release" {
+  set_time_limit(120s)
+  tab = spill_salt()
+  wait(300ms)
+  plank = plank_with_piece(tab, :norbu)
+  point_to(tab, plank_point(tab, plank))
+  tab.pointer_down()
+  does_hop = each(true, false)
+  if does_hop { tab.press("b") }
+  expect becomes_true(21s, () => tab.count(css("#piece-{plank}")) == 0)
+  tab.pointer_up()
+  expect tab.count(css(".plank.out")) == 0
+  expect tab.count(css(".rescued.coat-norbu")) == if does_hop { 1 } else { 0 }
 }
