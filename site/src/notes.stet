@@ -6,25 +6,30 @@ import ./herd { Mood, Who }
 import ./play
 import ./roster { gauge_tip }
 
-table Sight | mood: Mood  | deed: Str   | hint: Str {
-  shuffle   | :shuffling  | "shuffled"  | "Slacken a cable, or jiggle very gently."
-  brace     | :bracing    | "braced"    | "Give the bridge one good tug."
-  kneel     | :kneeling   | "knelt"     | "Keep bouncing, and don't let up."
-  stretch   | :stretching | "stretched" | "Lift out one plank ahead of a yak."
-  wait      | :waiting    | "waited"    | "Make a gap that's too wide to step over."
-  back_up   | :backing    | "backed up" | "Keep a yak waiting at that gap."
+table Sight | mood: Mood? | title: Str   | deed: Str             | hint: Str {
+  shuffle   | :shuffling  | "Shuffling"  | "shuffled"            | "Slacken a cable, or jiggle very gently."
+  brace     | :bracing    | "Bracing"    | "braced"              | "Give the bridge one good tug."
+  kneel     | :kneeling   | "Kneeling"   | "knelt"               | "Keep bouncing, and don't let up."
+  stretch   | :stretching | "Stretching" | "stretched"           | "Lift out one plank ahead of a yak."
+  wait      | :waiting    | "Waiting"    | "waited"              | "Make a gap that's too wide to step over."
+  back_up   | :backing    | "Backing up" | "backed up"           | "Keep a yak waiting at that gap."
+  spill     | none        | "A spill"    | "spilled"             | "Bounce right under a walking yak."
+  rescue    | none        | "A rescue"   | "had a piece rescued" | "Tap a spilled piece before it rolls off."
 }
 
 var first_seen = Map<Sight, Who>()
 var is_open = false
 
-live moods = play.world.yaks.map(yak => (yak.who, yak.mood))
+live in_sight = play.world.yaks.filter_map(yak => sight_of(yak.mood).map(sight => (yak.who, sight)))
+  + play.world.cargo.flights.map(flight => (flight.piece.owner, Sight.spill))
+  + play.homecomings.map(homecoming => (homecoming.piece.owner, Sight.rescue))
+
+fn sight_of(mood: Mood) -> Sight? { Sight.all.first_where(sight => sight.mood == mood) }
 
 task watch {
-  restart on @moods
+  restart on @in_sight
 
-  for (who, mood) in @moods {
-    sight = Sight.all.first_where(candidate => candidate.mood == mood) else continue
+  for (who, sight) in @in_sight {
     if @first_seen.has(sight) { continue }
     @first_seen[sight] = who
     if @first_seen.size == Sight.all.size {
@@ -65,7 +70,7 @@ view Entry(sight: Sight, first: Who?) {
   <li class.seen={first is not none}>
     <Icon name={if first is none { icons.circle_dashed } else { icons.circle_check }}/>
     <div>
-      <strong>{sight.mood.label}</strong>
+      <strong>{sight.title}</strong>
       <small>
         if first is some(who) { "{who.title} {sight.deed} first." } else { {sight.hint} }
       </small>

@@ -1,15 +1,15 @@
 import test_tabs { css, role, wait }
-import ./reading { open_page }
+import ./reading { click_at, open_page, position, spill_salt }
 
 with test_tabs
 
 test "the notes start blank, and remember who was first to brace" {
   tab = open_page()
   wait(1s)
-  expect tab.texts(css(".seen-count")) == ["0/6"]
+  expect tab.texts(css(".seen-count")) == ["0/8"]
   tab.press("b")
   wait(500ms)
-  expect tab.texts(css(".seen-count")) == ["1/6"]
+  expect tab.texts(css(".seen-count")) == ["1/8"]
   wait(2s)
   tab.press("?")
   expect tab.is_visible("Momo braced first.") and tab.is_visible("Keep a yak waiting at that gap.")
@@ -30,7 +30,7 @@ test "following the hints completes the notes" {
   }
 
   wait(12s)
-  expect tab.texts(css(".seen-count")) == ["3/6"]
+  expect tab.texts(css(".seen-count")) == ["3/8"]
   tab.type("Left cable", "100")
   wait(6s)
   for _ in 0..4 {
@@ -38,9 +38,32 @@ test "following the hints completes the notes" {
     wait(1s)
   }
 
-  expect tab.texts(css(".seen-count")) == ["6/6"]
+  expect tab.texts(css(".seen-count")) == ["7/8"]
+  tab.click("Pause")
+  plank =
+    List.filled_by(64, i => tab.count(css("#piece-{i}"))).find(1) else panic("a piece is lying")
+  click_at(tab, position(tab, "#piece-{plank}"))
+  expect tab.texts(css(".seen-count")) == ["8/8"]
+  expect tab.is_visible("Your field notes are complete. The yaks forgive you.")
   tab.click("Field notes")
   expect tab.is_visible("Momo backed up first.")
+}
+
+test "the notes give a hint for a spill and a rescue, and then say whose piece it was" {
+  set_time_limit(120s)
+  untouched = open_page()
+  untouched.press("?")
+  expect untouched.is_visible("Bounce right under a walking yak.")
+  untouched.close()
+
+  tab = spill_salt()
+  tab.press("?")
+  expect tab.is_visible("Norbu spilled first.")
+  expect tab.is_visible("Tap a spilled piece before it rolls off.")
+  tab.press("escape")
+  tab.click("Mend")
+  tab.press("?")
+  expect tab.is_visible("Norbu had a piece rescued first.")
 }
 
 test "the notes say what a card's gauge means" {
