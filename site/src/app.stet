@@ -1,6 +1,7 @@
 import icons { Icon }
 import widgets/toasts
 import widgets/tooltips
+import ./cargo { Cargo }
 import ./chimes { Chimes, WebChimes }
 import ./controls { Controls }
 import ./crossing { Crossing }
@@ -18,6 +19,12 @@ claim never uses Stance.raise except [Crossing.step]
 claim never uses Crossing.step except [Yak.advance]
 claim never uses Yak.advance except [World.tick]
 claim never uses Crossing.rejoin except [World.tick]
+
+// Nor can one throw, lay, deliver or hand out a piece.
+claim never uses Cargo.spill except [World.tick]
+claim never uses Crossing.lay except [Cargo.advance]
+claim never uses Cargo.unload except [World.tick]
+claim never uses Cargo.reload except [World.tick]
 
 with Chimes = WebChimes {}
 

@@ -1,9 +1,10 @@
 // Where every piece of the caravan's cargo is. Nothing else can move a piece.
-import ./crossing { Crossing, span }
+import ./crossing { Crossing, differ_only_in_pieces, span }
 import ./deck { Deck }
 import ./geometry { Point }
 import ./herd { Who }
 import ./piece { Fall, Flight, Lying, Piece, fall_time, flight_time, lying_time }
+import ./rules { is_resting_place }
 import ./steadiness { Shake }
 
 pub const full_load = 3
@@ -31,6 +32,38 @@ pub type Cargo {
   pub readonly falls: List<Fall> = [],
   pub readonly spills: Int = 0,
 }
+  claim @loads.size == Who.all.size
+
+// Each of the three pieces that a yak has set out with on each trip is in just one place.
+pub spec fn Cargo.accounts_for(self, pieces: Map<Int, Lying>) -> Bool {
+  every who: Who {
+    load = @load(who)
+    in_air = @flights.count(flight => flight.piece.owner == who)
+    on_planks = pieces.values().count(lying => lying.piece.owner == who)
+    3 * load.trips == load.carried + in_air + on_planks + load.delivered + load.lost
+  }
+}
+
+// A yak has room for every piece that can still come back to it, so it never carries over three.
+pub spec fn Cargo.leaves_room_for(self, pieces: Map<Int, Lying>) -> Bool {
+  every who: Who {
+    load = @load(who)
+    0 <= load.carried
+      and load.carried + @strays(pieces, who, load.trips) <= 3
+      and if load.has_crossed { load.carried == 0 }
+      and every trip: Int { trip <= load.trips or @strays(pieces, who, trip) == 0 }
+  }
+}
+
+// How many of the pieces from one of a yak's trips are in the air or on planks.
+spec fn Cargo.strays(self, pieces: Map<Int, Lying>, who: Who, trip: Int) -> Int {
+  @flights.count(flight => flight.piece.owner == who and flight.piece.trip == trip)
+    + pieces.values().count(lying => lying.piece.owner == who and lying.piece.trip == trip)
+}
+
+pub spec fn Cargo.agrees_with(self, pieces: Map<Int, Lying>) -> Bool {
+  @accounts_for(pieces) and @leaves_room_for(pieces)
+}
 
 pub fn Cargo.new() -> Cargo { Cargo { loads: Who.all.map(_ => Load {}) } }
 
@@ -41,6 +74,9 @@ pub fn Cargo.delivered(self) -> Int { @loads.sum(load => load.delivered) }
 pub fn Cargo.lost(self) -> Int { @loads.sum(load => load.lost) }
 
 pub fn Cargo.unload(edit self, who: Who) {
+  spec before = old @load(who)
+  claim @load(who).carried == 0 and @load(who).delivered == before.delivered + before.carried
+
   edit load = @loads[Int(who)]
   load.delivered += load.carried
   load.carried = 0
@@ -50,6 +86,8 @@ pub fn Cargo.unload(edit self, who: Who) {
 pub fn Cargo.reload(edit self, who: Who) {
   proved require @load(who).has_crossed
 
+  claim @load(who).carried == 3
+
   edit load = @loads[Int(who)]
   load.carried = full_load
   load.trips += 1
@@ -58,6 +96,18 @@ pub fn Cargo.reload(edit self, who: Who) {
 
 // Throws a piece toward a plank, unless the yak has none, or has only just spilled one.
 pub fn Cargo.spill(edit self, who: Who, from: Point, plank: Int, now: F64) {
+  spec before = old @load(who)
+  spec is_too_soon = before.spilled_at is some(last) and now - last < 2.0
+  claim if before.carried == 0 or is_too_soon {
+    identical(self, old self)
+  } else {
+    @load(who).carried == before.carried - 1
+      and @flights.size == old @flights.size + 1
+      and @flights.last() is some(flight)
+      and flight.piece.owner == who
+      and flight.plank == plank
+  }
+
   edit load = @loads[Int(who)]
   if load.carried == 0 { return }
   if load.spilled_at is some(then) and now - then < seconds_between_spills { return }
@@ -75,6 +125,27 @@ pub fn Cargo.is_awaited(self, piece: Piece) -> Bool {
 }
 
 pub fn Cargo.rescue(edit self, edit crossing: Crossing, plank: Int) {
+  proved require @agrees_with(crossing.pieces)
+
+  claim @agrees_with(crossing.pieces) and differ_only_in_pieces(crossing, old crossing)
+  claim every other: Int {
+    crossing.pieces.has(other) == (other != plank and old crossing.pieces.has(other))
+  }
+
+  // It goes to its own yak, unless that has crossed since. No other account changes.
+  claim every who: Who {
+    before = old @load(who)
+    after = @load(who)
+    if (old crossing).pieces.get(plank) is some(lying) and lying.piece.owner == who {
+      has_crossed_since = before.has_crossed or before.trips != lying.piece.trip
+      after.carried == before.carried + Int(not has_crossed_since)
+        and after.delivered == before.delivered + Int(has_crossed_since)
+        and after.lost == before.lost
+    } else {
+      identical(after, before)
+    }
+  }
+
   if not crossing.pieces.has(plank) { return }
   piece = crossing.pick_up(plank).piece
   if @is_awaited(piece) {
@@ -85,6 +156,10 @@ pub fn Cargo.rescue(edit self, edit crossing: Crossing, plank: Int) {
 }
 
 pub fn Cargo.advance(edit self, edit crossing: Crossing, deck: Deck, shake: Shake) {
+  proved require @agrees_with(crossing.pieces)
+
+  claim @agrees_with(crossing.pieces) and differ_only_in_pieces(crossing, old crossing)
+
   @falls.retain(fall => deck.time - fall.lost_at < fall_time)
   for plank in 0..span { @tumble(edit crossing, deck, shake, plank) }
 
@@ -95,6 +170,17 @@ pub fn Cargo.advance(edit self, edit crossing: Crossing, deck: Deck, shake: Shak
 }
 
 fn Cargo.land_first(edit self, edit crossing: Crossing, deck: Deck) {
+  proved require @agrees_with(crossing.pieces)
+
+  claim @agrees_with(crossing.pieces) and differ_only_in_pieces(crossing, old crossing)
+  claim before Crossing.lay(bridge, place, _) {
+    is_resting_place(bridge, old @flights[0].plank, place)
+  }
+
+  claim before Cargo.lose(_, _, _, _) {
+    is_resting_place(old crossing, old @flights[0].plank, none)
+  }
+
   flight = @flights.remove(0)
   (piece, now) = (flight.piece, deck.time)
   match crossing.resting_place(flight.plank) {
@@ -105,6 +191,20 @@ fn Cargo.land_first(edit self, edit crossing: Crossing, deck: Deck) {
 }
 
 fn Cargo.tumble(edit self, edit crossing: Crossing, deck: Deck, shake: Shake, plank: Int) {
+  proved require @agrees_with(crossing.pieces)
+
+  claim @agrees_with(crossing.pieces) and differ_only_in_pieces(crossing, old crossing)
+
+  // A piece is lost only to time or to a gap beside it, and moves only when it's shaken hard.
+  claim before Cargo.lose(_, _, place, _) {
+    deck.time - (old crossing).pieces[plank].settled_at >= 20.0
+      or (shake.at(plank) >= 12
+        and (place - plank).abs() == 1
+        and not (old crossing).has_plank(place))
+  }
+
+  claim before Crossing.lay(_, place, _) { shake.at(plank) >= 12 and (place - plank).abs() == 1 }
+
   lying = crossing.pieces.get(plank) else return
   if deck.time - lying.settled_at >= lying_time {
     @lose(crossing.pick_up(plank).piece, plank, deck)

@@ -28,6 +28,11 @@ pub type World {
 }
   claim @yaks.size == Who.all.size and @crossing.yaks.size == Who.all.size
   claim every i, yak in @yaks { Int(yak.who) == i and yak.agrees_with(@crossing.yaks[i]) }
+  claim @cargo.agrees_with(@crossing.pieces)
+
+pub proof fn no_yak_carries_more_than_three(world: World, who: Who) {
+  claim 0 <= world.cargo.load(who).carried <= 3
+}
 
 // The caravan starts on the near bank, with its leader about to step onto the bridge.
 pub fn World.new() -> World {
@@ -65,6 +70,9 @@ pub fn World.needs_mending(self) -> Bool {
 }
 
 pub fn World.mend(edit self) {
+  claim every plank: Int { @crossing.has_footing(plank) }
+  claim every who: Who { @cargo.load(who).lost == old @cargo.load(who).lost }
+
   @crossing.mend()
   for plank in 0..span { @rescue(plank) }
   for cable in Cable.all { @deck.slacken(cable, 0) }
@@ -89,8 +97,7 @@ fn World.tick(edit self, seconds: F64) {
   for who in Who.all {
     leader = @leader_of(who)
     @yaks[Int(who)].advance(edit @crossing, @shake, leader, seconds)
-    if is_across(@stance(who)) { @cargo.unload(who) }
-    @bring_round(who)
+    @finish_trip(who)
     @weigh_down(who)
     @bodies[Int(who)].advance(@yaks[Int(who)], @crossing.yaks[Int(who)], @deck, seconds)
   }
@@ -104,6 +111,12 @@ fn World.tick(edit self, seconds: F64) {
 // A piece goes the way that the load is swinging. Each falls shorter than the last, so they
 // scatter.
 fn World.swing_load(edit self, who: Who) {
+  claim before Cargo.spill(_, spiller, _, plank, _) {
+    spiller == who
+      and (old self).yak(who).mood != :kneeling
+      and any leg: Leg { (plank - (old self).stance(who).plank(leg)).abs() <= 4 }
+  }
+
   if not @body(who).swings_hard() or @yak(who).mood == :kneeling { return }
   (stance, distance) = (@stance(who), @cargo.load(who).carried)
   plank = if @body(who).sway() > 0.0 { stance.back() - distance } else { stance.front() + distance }
@@ -116,7 +129,18 @@ fn World.leader_of(self, who: Who) -> Leader? {
   if distance > 0 { Leader { distance, mood: ahead.mood } } else { none }
 }
 
-fn World.bring_round(edit self, who: Who) {
+// A yak that has crossed is unloaded, and comes round again once it's out of the picture.
+fn World.finish_trip(edit self, who: Who) {
+  spec has_landed = every leg: Leg { (old self).stance(who).foothold(leg) >= 64 }
+  spec before = (old self).cargo.load(who)
+  claim if has_landed {
+    @cargo.load(who).delivered == before.delivered + before.carried
+  } else {
+    identical(self, old self)
+  }
+
+  if not is_across(@stance(who)) { return }
+  @cargo.unload(who)
   if @stance(who).back() < span + offstage { return }
   @crossing.rejoin(Int(who), offstage)
   @yaks[Int(who)] = Yak(who)
