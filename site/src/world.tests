@@ -516,3 +516,83 @@ test "mending gives Dolma her egg and Tashi his pot, and leaves a piece that's s
   expect not world.needs_mending() and carried(world) == [3, 2, 3, 3, 3]
   expect world.cargo.delivered() == 0 and world.cargo.lost() == 0 and world.cargo.flights.size == 1
 }
+
+type Meddling = mischief(Mischief) | bounce(Who) | rescue_one | mend
+
+// What someone watching would note down. `strays` has the pieces that they've seen thrown, by
+// serial, with how many crossings that yak had made by then.
+type Ledger {
+  carried: List<Int> = [3, 3, 3, 3, 3],
+  crossings: List<Int> = [0, 0, 0, 0, 0],
+  strays: Map<Int, (Who, Int)> = Map(),
+  delivered: Int = 0,
+  lost: Int = 0,
+}
+
+fn Ledger.note_rescue(edit self, serial: Int) {
+  (who, crossings) = @strays.swap_remove(serial) else panic("only a stray is rescued")
+  if crossings == @crossings[Int(who)] { @carried[Int(who)] += 1 } else { @delivered += 1 }
+}
+
+fn Ledger.note_tick(edit self, before: World, after: World) {
+  for i, who in Who.all {
+    was_over = Leg.all.all(leg => before.stance(who).foothold(leg) > 63)
+    is_over = Leg.all.all(leg => after.stance(who).foothold(leg) > 63)
+    if is_over and not was_over {
+      @delivered += replace(edit @carried[i], 0)
+      @crossings[i] += 1
+    }
+
+    if was_over and not is_over { @carried[i] = 3 }
+  }
+
+  seen = after.cargo.flights.map(flight => flight.piece)
+    + after.crossing.pieces.values().map(lying => lying.piece)
+  for piece in seen {
+    if @strays.has(piece.serial) { continue }
+    @strays[piece.serial] = (piece.owner, @crossings[Int(piece.owner)])
+    @carried[Int(piece.owner)] -= 1
+  }
+
+  for serial in @strays.keys() {
+    if seen.any(piece => piece.serial == serial) { continue }
+    expect after.cargo.falls.any(fall => fall.piece.serial == serial)
+    @strays.swap_remove(serial)
+    @lost += 1
+  }
+
+  expect @strays.size == seen.size
+}
+
+test "under any meddling, the loads and the counts agree with a ledger kept by watching" (
+  meddlings: [Meddling; 14],
+) {
+  set_time_limit(120s)
+  var world = under_way(), ledger = Ledger {}
+  bounce_under(edit world, :pema)
+  for meddling in meddlings {
+    match meddling {
+      :mischief(mischief) => commit(edit world, mischief)
+      :bounce(who) => bounce_under(edit world, who)
+      :rescue_one => if world.crossing.pieces.keys().first() is some(plank) {
+        ledger.note_rescue(world.crossing.pieces[plank].piece.serial)
+        world.rescue(plank)
+      }
+      :mend => {
+        for _, lying in world.crossing.pieces { ledger.note_rescue(lying.piece.serial) }
+        world.mend()
+        world.deck.let_go()
+      }
+    }
+
+    for _ in 0..180 {
+      before = copy world
+      world.tick(longest_tick)
+      ledger.note_tick(before, world)
+      expect carried(world) == ledger.carried
+      expect (world.cargo.delivered(), world.cargo.lost()) == (ledger.delivered, ledger.lost)
+    }
+  }
+
+  expect world.cargo.spills > 0
+}
