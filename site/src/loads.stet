@@ -26,7 +26,7 @@ pub view TopLoad(who: Who, count: Int, is_flustered: Bool) {
     <Hen is_flustered={is_flustered}/>
   } else {
     for i in 1..count {
-      <g transform="translate({24 * i - 38} {3 - 2 * i}) scale(0.68)"><Goods who={who}/></g>
+      <g transform="translate({28 * i - 44} {3 - 2 * i}) scale(0.66)"><Goods who={who}/></g>
     }
   }
 }

@@ -39,6 +39,7 @@
 
 .details { display: grid; flex: 1; min-width: 0; line-height: 1.35; }
 .details small { color: #6d5c50; font-size: 0.75rem; font-weight: 400; }
+.carries { white-space: nowrap; }
 .heading { display: flex; justify-content: space-between; align-items: baseline; }
 .heading strong { font: 700 1.15rem var(--font-heading); }
 .mood { color: #2f6f4f; font-size: 0.78rem; font-weight: 600; }
