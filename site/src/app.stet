@@ -20,11 +20,12 @@ claim never uses Crossing.step except [Yak.advance]
 claim never uses Yak.advance except [World.tick]
 claim never uses Crossing.rejoin except [World.tick]
 
-// Nor can one throw, lay, deliver or hand out a piece.
-claim never uses Cargo.spill except [World.tick]
-claim never uses Crossing.lay except [Cargo.advance]
-claim never uses Cargo.unload except [World.tick]
-claim never uses Cargo.reload except [World.tick]
+// Nor can one throw, lay or lose a piece, or unload or reload a yak.
+claim never uses Cargo.spill except [World.swing_load]
+claim never uses Crossing.lay except [Cargo.land_first, Cargo.tumble]
+claim never uses Cargo.lose except [Cargo.land_first, Cargo.tumble]
+claim never uses Cargo.unload except [World.finish_trip]
+claim never uses Cargo.reload except [World.finish_trip]
 
 with Chimes = WebChimes {}
 
