@@ -8,7 +8,7 @@ Chromium.
   picture in focus, holding the up or down arrow tugs it too, further the longer you hold.
 - **Tap a plank** to lift it out, and tap the gap to put it back. With the picture in focus, the left
   and right arrows and Enter do the same.
-- **Tap a spilled piece** to rescue it, before it rolls off. A hard bounce throws one from a load.
+- A hard bounce throws a piece from a load. **Tap the piece** to rescue it, before it rolls off.
 - **Slacken a cable** with its slider, and its half of the deck sags and rolls in the wind.
 - **Mend** undoes it all, and rescues every piece on the deck. **Pause** lets you snatch a plank from
   under a hoof that's still in the air.
@@ -58,7 +58,8 @@ To run it you need Node 22.15 or later, and to test it, Chromium too.
 - Each yak sets out with three pieces: Pema's tea bricks, Momo's marigold bunches, Norbu's salt bags,
   Dolma's eggs and Tashi's pots. The hen always hangs on.
 - A load *swings hard* when it's **more than 45 degrees** from hanging straight down. One bounce under
-  a walking yak mid-bridge takes it past 50, and on a taut bridge that's left alone it stays under 35.
+  a walking yak mid-bridge takes it past 50, and on a taut bridge that's left alone it has never been
+  seen past 35.
 - A load that swings hard throws one piece, the way that it's swinging, and at most once in two
   seconds. A kneeling yak never spills. The first piece goes three planks past the hooves, the second
   two and the last one, and each is in the air for 0.8 seconds.
@@ -69,7 +70,7 @@ To run it you need Node 22.15 or later, and to test it, Chromium too.
   yak. Its piece then hops to the lower of the two planks beside it, at most once in half a second. If
   that's a gap the piece is lost, and if it's otherwise not free, or neither is lower, the piece stays.
 - Twenty seconds after it first settled, however it has hopped since, a piece rolls off and is lost.
-  It teeters for the last three. A pause stops all of this.
+  It teeters, ringed in red, for the last three. A pause stops all of this.
 - A tap or Enter on a plank with a piece rescues the piece, and leaves the plank in. It counts as
   carried at once, or as delivered if its yak has crossed since spilling it. It flies back even in a
   pause. Mend rescues every piece that's lying, and leaves any that's still in the air.
@@ -81,8 +82,8 @@ To run it you need Node 22.15 or later, and to test it, Chromium too.
 ## What's proved
 
 These hold for every arrangement of planks and yaks, for calls that return. Nothing is proved about
-panics: indexes and sums are checked as the page runs. The claims take "within reach" and "trailing"
-from rules.stet, which says them apart from the code.
+panics: indexes and sums are checked as the page runs. The claims take "within reach", "trailing"
+and "free" from rules.stet, which says them apart from the code.
 
 Hooves and planks:
 
@@ -90,19 +91,19 @@ Hooves and planks:
   bracing, kneeling, waiting, in line or pondering has all four down.
 - Two yaks' hooves are at least six planks apart, and a yak's hind hooves stay behind its fore hooves.
   There a raised hoof counts as on the plank that it's heading for, so in the air it can be nearer.
-- Lifting a plank succeeds just when it's one of the bridge's, is still in, and has no hoof on it.
-  Lifting one or putting it back changes just that plank, and mending puts them all back. None of these
-  moves a hoof. Which of them a tap or a key asks for is only tested.
-- Raising a hoof, landing it and coming round again change no plank and no other yak. A yak comes
-  round only from the far bank, and to the near bank, behind all the others.
+- Lifting a plank succeeds just when it's one of the bridge's, is still in, and has no hoof or piece
+  on it. Lifting one or putting it back changes just that plank, and mending puts them all back. None of
+  these moves a hoof. Which of them a tap or a key asks for is only tested.
+- Raising a hoof, landing it and coming round again change no plank, no lying piece and no other yak.
+  A yak comes round only from the far bank, and to the near bank, behind all the others.
 
 Steps:
 
 - Every step goes to a plank within reach that no other in reach beats, whether it's forward, backward
   or after a snatch. A tie goes to the plank nearest the stride that's asked for. Which stride a yak
   asks for is only tested.
-- No step aims at a gap or moves the yak's other hooves. A hoof comes down within the yak's reach of
-  the plank that it left, however often it's snatched on the way.
+- No step aims at a gap or a piece, or moves the yak's other hooves. A hoof comes down within the
+  yak's reach of the plank that it left, however often it's snatched on the way.
 - Going forward a yak tries only a trailing leg, and going backward only a leading one. Its other three
   hooves never shorten that leg's reach.
 - It never lifts a hoof while it stands on a plank that's past its tolerance, or toward one that is.
@@ -116,7 +117,28 @@ Steps:
 - The shake that the yaks judge is what the deck gave at the end of the tick before, or none on the very
   first. Working it out is only tested.
 
-The compiler also checks that the page can't raise a hoof, or bring a yak round, by any other route.
+Pieces:
+
+- For each yak, the pieces that it carries and those of its own that are in the air, on planks,
+  delivered or lost add up to three for every time that it has set out. It never carries more than
+  three. Adding up the five accounts for the page is only tested.
+- A piece lies only on one of the bridge's planks that's in, with no other piece, and with no hoof on it
+  or heading for it.
+- A kneeling yak never spills, and a spill throws one piece, aimed within four planks of a hoof. There
+  too a raised hoof counts as where it's heading.
+- A piece that comes down settles on the nearest free plank within three, the left one on a tie. It's
+  lost just when it comes down on a gap or has no such plank.
+- A lying piece hops only to a plank beside it, and only when its own has 12 points of shake or more.
+  It's lost only by such a hop into a gap, or twenty seconds or more after the time that it's marked as
+  having settled.
+- A rescue takes just that piece off the deck, and changes no plank or hoof. The piece goes to its own
+  yak, or is delivered if that yak has been unloaded since. Mending leaves no piece lying, and loses
+  none.
+- A yak is unloaded only once all four hooves have landed on the far bank, and all that it carries is
+  then delivered.
+
+The compiler also checks that the page can't raise a hoof, bring a yak round or unload it, or throw, lay
+or lose a piece, by any other route.
 
 ## What's only tested
 
@@ -126,8 +148,12 @@ The compiler also checks that the page can't raise a hoof, or bring a yak round,
 - Which yak is seen to be ahead, and which of two legs that trail equally is tried.
 - That things get anywhere: a raised hoof lands, each yak clears any row of gaps that are narrower than
   its reach, it comes round after crossing, and the caravan gets going again after mischief.
+- When a load swings hard enough to spill, that one bounce does it and a quiet bridge doesn't, and that
+  spills are two seconds apart. Also that the yaks walk as they used to when nothing spills.
+- That a piece does come down, hop and roll off on time, that a hop goes downhill and doesn't restart its
+  twenty seconds, and that a load is delivered in the very tick that its crossing is counted.
 - Everything on the page: that hooves are drawn on their planks, that no plank can be lifted from under
-  one that's drawn on it, the cards, the count of crossings, the overlay, the gestures and the keys. The
+  one that's drawn on it, the pieces, the cards, the counts, the overlay, the gestures and the keys. The
   tests check when bells ring, but nobody has listened to them.
 
 ## The code
@@ -138,11 +164,11 @@ It's all in site/src.
 |-|-|
 | The words that the claims use | rules |
 | The proved rules | stance, steadiness, crossing |
-| What each yak decides, and the tick, which are partly proved | yak, world |
-| The rest of the simulation, as plain values | deck, herd, body |
+| What each yak decides, where the pieces go, and the tick, which are partly proved | yak, cargo, world |
+| The rest of the simulation, as plain values | deck, herd, body, piece |
 | Where things are drawn | geometry, pose, rigging, camera |
 | The page's state and input | play, hand, marker, keys |
-| The picture | stage, scenery, bridge, figure, loads, footing |
+| The picture | stage, scenery, bridge, figure, loads, spillage, footing |
 | Around the picture | app, controls, roster, notes, bells, chimes |
 
 The page uses Stet's look, icons, dialog, toasts, tooltips and shortcuts. It leaves out
