@@ -10,8 +10,9 @@ Chromium.
   and right arrows and Enter do the same.
 - A hard bounce throws a piece from a load. **Tap the piece** to rescue it, before it rolls off.
 - **Slacken a cable** with its slider, and its half of the deck sags and rolls in the wind.
-- **Mend** undoes it all, and rescues every piece on the deck. **Pause** lets you snatch a plank from
-  under a hoof that's still in the air.
+- **Mend** puts it all right, and rescues every piece on the deck. **Undo**, or the key U, brings back
+  the gaps and the slack that the last Mend took away.
+- **Pause** lets you snatch a plank from under a hoof that's still in the air.
 - **Press a yak's card** to follow it close up. **Footing** shows the planks as the yaks judge them,
   **Bells** turns on the sound, and **Notes** has eight things to catch them doing, and the keys.
 
@@ -19,6 +20,12 @@ To run it you need Node 22.15 or later, and to test it, Chromium too.
 
     stet run --watch
     stet prove --thorough && stet test --thorough --scripts
+
+## An open question
+
+What should Undo do with a plank that has a hoof or a piece on it by then? Rules 3 and 5 forbid taking
+it out, and moving the piece would change a load or a count. For now that plank stays in, the page says
+so, and the Mend counts as undone. It could instead come out by itself once it's clear.
 
 ## The rules
 
@@ -28,6 +35,8 @@ To run it you need Node 22.15 or later, and to test it, Chromium too.
 4. Every piece that has set out is in exactly one place: on its own yak, in the air, on a plank,
    delivered or lost. No yak carries more than three.
 5. A piece lies only on a plank that's in, and never shares it with a hoof or another piece.
+6. Undo takes out only planks that the last Mend put back, and never puts a plank in.
+7. Pressing Undo changes no yak's load, and none of the counts.
 
 ### Walking
 
@@ -78,6 +87,23 @@ To run it you need Node 22.15 or later, and to test it, Chromium too.
   right on another plank's board. If the piece hops during a tap it's still rescued, and if it rolls
   off, its plank stays in.
 - What a yak carries is delivered as its crossing is counted, and it comes round with three more.
+
+### Undo
+
+- The *last Mend* is the latest one that put a plank back or tightened a cable, however long ago. One
+  that only rescues pieces leaves Undo as it was.
+- Undo lifts out the planks that it put back, and returns both cables to their settings from just before
+  it, even if they've been moved since. Planks that have been lifted since stay out.
+- A plank with a hoof or a piece on it stays in, and a message says how many did. One that a hoof is only
+  heading for comes out, as it does for a tap.
+- Undo doesn't wind back time: the caravan carries on, and rescued pieces stay rescued. It works in a
+  pause, and doesn't end it.
+- Undo is disabled, and U does nothing, before the first Mend and once the last has been undone.
+
+### The picture
+
+- A mood bubble is drawn in front of the mist, and stays below the title and the hint.
+- On a phone, the legend and the counts are under the picture, so they never lie across the deck.
 
 ## What's proved
 
