@@ -20,7 +20,7 @@ pub data Intent { heading: Heading, stride: Int, tolerance: Int }
 
 // `pieces` is by plank, so no two can share one.
 pub type Crossing {
-  gaps: Set<Int>,
+  pub readonly gaps: Set<Int>,
   pub readonly yaks: List<Stance>,
   pub readonly pieces: Map<Int, Lying> = Map(),
 }

@@ -3,7 +3,7 @@ import ./body { Body }
 import ./cargo { Cargo }
 import ./pose { Pose }
 import ./crossing { Crossing, span }
-import ./deck { Cable, Deck, plank_x }
+import ./deck { Cable, Deck, Percent, plank_x }
 import ./herd { Who }
 import ./stance { Leg, Stance }
 import ./steadiness { Shake }
@@ -17,6 +17,9 @@ const offstage = 14
 // The planks from one yak's nose to the next one's, which spreads them evenly round their circuit.
 const spacing = 19
 
+// The gaps and the slack that someone has laid out.
+type Course { gaps: Set<Int>, left: Percent, right: Percent }
+
 pub type World {
   pub deck: Deck,
   pub readonly crossing: Crossing,
@@ -25,6 +28,8 @@ pub type World {
   pub readonly shake: Shake = Shake {},
   bodies: List<Body>,
   laps: Int = 0,
+  // What the last Mend took away, until that's undone.
+  mended: Course? = none,
 }
   claim @yaks.size == Who.all.size and @crossing.yaks.size == Who.all.size
   claim every i, yak in @yaks { Int(yak.who) == i and yak.agrees_with(@crossing.yaks[i]) }
@@ -63,19 +68,40 @@ pub fn World.put_back(edit self, plank: Int) { @crossing.put_back(plank) }
 
 pub fn World.rescue(edit self, plank: Int) { @cargo.rescue(edit @crossing, plank) }
 
-pub fn World.needs_mending(self) -> Bool {
-  @crossing.planks_out() > 0
-    or not @crossing.pieces.is_empty()
-    or Cable.all.any(cable => @deck.slack(cable) > 0)
+fn World.has_course(self) -> Bool {
+  @crossing.planks_out() > 0 or Cable.all.any(cable => @deck.slack(cable) > 0)
 }
+
+pub fn World.needs_mending(self) -> Bool { @has_course() or not @crossing.pieces.is_empty() }
 
 pub fn World.mend(edit self) {
   claim every plank: Int { @crossing.has_footing(plank) }
   claim every who: Who { @cargo.load(who).lost == old @cargo.load(who).lost }
 
+  if @has_course() {
+    @mended = Course { gaps: @crossing.gaps, left: @deck.slack(:left), right: @deck.slack(:right) }
+  }
+
   @crossing.mend()
   for plank in 0..span { @rescue(plank) }
   for cable in Cable.all { @deck.slacken(cable, 0) }
+}
+
+pub fn World.can_undo(self) -> Bool { @mended is not none }
+
+// Lays the last Mend's course out again. It returns how many of its planks had to stay in, for the
+// hoof or the piece that's on them.
+pub fn World.undo_mend(edit self) -> Int {
+  course = @mended.take() else return 0
+  @deck.slacken(:left, course.left)
+  @deck.slacken(:right, course.right)
+  var left_in = 0
+  for plank in course.gaps {
+    if not @crossing.has_plank(plank) { continue }
+    @crossing.lift_out(plank) catch _ { left_in += 1 }
+  }
+
+  left_in
 }
 
 pub fn World.advance(edit self, seconds: F64) {

@@ -517,6 +517,97 @@ test "mending gives Dolma her egg and Tashi his pot, and leaves a piece that's s
   expect world.cargo.delivered() == 0 and world.cargo.lost() == 0 and world.cargo.flights.size == 1
 }
 
+fn gaps(world: World) -> List<Int> {
+  List.filled_by(64, plank => plank).filter(plank => not world.crossing.has_plank(plank))
+}
+
+fn slacks(world: World) -> (Int, Int) { (world.deck.slack(:left), world.deck.slack(:right)) }
+
+test "undoing a Mend brings back the gap at 42, and leaves Norbu the salt bag from 20" {
+  var world = under_way()
+  world.lift_out(42)
+  throw(edit world, :norbu, 20)
+  world.advance(0.9)
+  expect world.crossing.pieces.keys() == [20] and carried(world) == [3, 3, 2, 3, 3]
+  world.mend()
+  expect world.undo_mend() == 0
+  expect gaps(world) == [42] and world.crossing.pieces.is_empty()
+  expect carried(world) == [3, 3, 3, 3, 3]
+}
+
+test "Undo leaves in a plank with a hoof or a piece on it, and doesn't take it out later" {
+  var world = World()
+  for plank in [3, 30, 50] { world.lift_out(plank) }
+  world.mend()
+  throw(edit world, :tashi, 30)
+  world.advance(0.9)
+  while not world.stance(:pema).stands_on(3) { world.tick(longest_tick) }
+  expect world.undo_mend() == 2
+  expect gaps(world) == [50] and world.crossing.pieces.keys() == [30] and not world.can_undo()
+  expect carried(world) == [3, 3, 3, 3, 2] and world.cargo.lost() == 0
+  world.advance(25.0)
+  expect world.undo_mend() == 0 and gaps(world) == [50]
+}
+
+test "Undo snatches a plank that a hoof is only heading for, and the hoof comes down on another" {
+  var world = World()
+  world.lift_out(3)
+  world.mend()
+  while world.stance(:pema).front() != 3 { world.tick(longest_tick) }
+  expect world.undo_mend() == 0 and gaps(world) == [3]
+  for _ in 0..120 {
+    world.tick(longest_tick)
+    check_pose(world, :pema)
+  }
+
+  expect world.stance(:pema).front() > 3
+}
+
+type Turn = mischief(Mischief) | bounce(Who) | mend | undo
+
+test "under any meddling, Undo brings back the course that a watcher noted at the last Mend" (
+  turns: [Turn; 30],
+) {
+  set_time_limit(120s)
+  var world = under_way(), noted: (List<Int>, (Int, Int))? = none
+  for turn in turns {
+    before = copy world
+    match turn {
+      :mischief(mischief) => commit(edit world, mischief)
+      :bounce(who) => bounce_under(edit world, who)
+      :mend => {
+        if not gaps(world).is_empty() or slacks(world) != (0, 0) {
+          noted = (gaps(world), slacks(world))
+        }
+
+        world.mend()
+      }
+      :undo => {
+        (planks, settings) = noted.take() else ([], slacks(before))
+        held = planks.filter(plank => {
+          before.crossing.pieces.has(plank)
+            or Who.all.any(who => before.stance(who).stands_on(plank))
+        })
+
+        expect world.undo_mend() == held.size
+        expect slacks(world) == settings
+        for plank in 0..64 {
+          expect gaps(world).has(plank)
+            == (gaps(before).has(plank) or (planks.has(plank) and not held.has(plank)))
+        }
+
+        expect carried(world) == carried(before) and world.crossings() == before.crossings()
+        expect world.cargo.delivered() == before.cargo.delivered()
+        expect world.cargo.lost() == before.cargo.lost()
+      }
+    }
+
+    world.advance(0.9)
+    expect world.can_undo() == (noted is not none)
+    for who in Who.all { check_pose(world, who) }
+  }
+}
+
 type Meddling = mischief(Mischief) | bounce(Who) | rescue_one | mend
 
 // What someone watching would note down. `strays` has the pieces that they've seen thrown, by
