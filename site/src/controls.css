@@ -7,3 +7,12 @@
 .winch input { width: 100%; min-width: 0; }
 
 .group :global(button[aria-pressed="true"]) { color: var(--paper); background: var(--ink); }
+
+/* On a phone the four buttons share one row, even when Pause has become Resume. */
+@media (width < 28rem) {
+  .actions { flex: 1 0 100%; gap: 0.25rem; }
+  .actions button { flex: 1 1 auto; gap: 0.2rem; padding-inline: 0.15rem; }
+}
+@media (width < 22rem) {
+  .actions :global(svg) { display: none; }
+}

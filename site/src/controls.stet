@@ -9,7 +9,7 @@ import ./play
 
 pub view Controls() {
   <section class="controls" aria-label="Controls">
-    <div class="group">
+    <div class="group actions">
       <button class="primary" on.click={play.bounce()}>
         <Icon name={icons.activity}/>"Bounce"
       </button>
@@ -19,6 +19,13 @@ pub view Controls() {
         on.click={play.mend()}
       >
         <Icon name={icons.hammer}/>"Mend"
+      </button>
+      <button
+        disabled={not play.world.can_undo()}
+        data-tip="Bring back the gaps and the slack from just before the last Mend"
+        on.click={play.undo_mend()}
+      >
+        <Icon name={icons.undo_2}/>"Undo"
       </button>
       <button on.click={play.toggle_pause()}>
         <Icon name={if play.is_paused { icons.play } else { icons.pause }}/>

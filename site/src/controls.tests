@@ -1,5 +1,6 @@
-import test_tabs { css, wait }
-import ./reading { numbers, open_page, plank_point, position }
+import test_tabs { BrowserTab, becomes_true, css, open_blank_tab, wait }
+import ./deck { plank_at }
+import ./reading { click_at, hooves_down, numbers, open_page, pick, plank_point, position }
 
 with test_tabs
 
@@ -66,4 +67,152 @@ test "a bounce is seen to swing a load both ways" {
   }
 
   expect angles.any(angle => angle > 15.0) and angles.any(angle => angle < -15.0)
+}
+
+fn gaps(tab: BrowserTab) -> List<Int> {
+  List.filled_by(64, plank => plank).filter(plank => tab.count(css("#plank-{plank}.out")) == 1)
+}
+
+fn sliders(tab: BrowserTab) -> List<Text> { [tab.value("Left cable"), tab.value("Right cable")] }
+
+// The focus leaves the picture afterward, so that the next marker is a fresh one.
+fn lift(tab: BrowserTab, plank: Int) {
+  pick(tab, plank)
+  tab.press("enter")
+  tab.focus("Bounce")
+}
+
+test "the page opens with Undo disabled, U does nothing, and the notes list it" {
+  tab = open_page()
+  expect tab.is_disabled("Undo") and tab.attribute("Undo", "data-tip") is not none
+  tab.type("Left cable", "20")
+  lift(tab, 42)
+  tab.press("u")
+  expect gaps(tab) == [42] and sliders(tab) == ["20", "0"] and tab.is_disabled("Undo")
+  tab.press("?")
+  expect tab.is_visible("Undo the last Mend") and tab.texts(css("dialog kbd")).has("U")
+}
+
+test "Undo brings back three gaps and both cables' slack, and doesn't end a pause" {
+  tab = open_page()
+  tab.type("Left cable", "60")
+  tab.type("Right cable", "25")
+  tab.click("Pause")
+  for plank in [22, 23, 42] { lift(tab, plank) }
+  tab.click("Mend")
+  expect gaps(tab).is_empty() and sliders(tab) == ["0", "0"] and not tab.is_disabled("Undo")
+  tab.click("Undo")
+  expect gaps(tab) == [22, 23, 42] and sliders(tab) == ["60", "25"]
+  expect tab.texts(css(".winch small")) == ["60% slack", "25% slack"]
+  expect tab.is_disabled("Undo") and not tab.is_disabled("Mend") and tab.is_visible("Resume")
+  expect tab.count(css(".toast")) == 0
+}
+
+test "a plank that's lifted after a Mend stays out, and the next Mend can be undone too" {
+  tab = open_page()
+  tab.click("Pause")
+  lift(tab, 22)
+  tab.click("Mend")
+  lift(tab, 42)
+  tab.press("u")
+  expect gaps(tab) == [22, 42]
+  tab.click("Mend")
+  expect gaps(tab).is_empty()
+  tab.click("Undo")
+  expect gaps(tab) == [22, 42]
+}
+
+test "only the last Mend can be undone, and M with nothing to mend isn't one" {
+  tab = open_page()
+  tab.click("Pause")
+  lift(tab, 22)
+  tab.click("Mend")
+  lift(tab, 42)
+  tab.click("Mend")
+  if each(false, true) { tab.press("m") }
+  tab.click("Undo")
+  expect gaps(tab) == [42] and tab.is_disabled("Undo")
+  tab.type("Left cable", "20")
+  tab.press("u")
+  expect gaps(tab) == [42] and sliders(tab) == ["20", "0"]
+}
+
+test "two minutes after a Mend, Undo resets both cables, and changes no count, load or place" {
+  set_time_limit(240s)
+  tab = open_page()
+  tab.type("Left cable", "40")
+  tab.click("Mend")
+  wait(2m)
+  tab.type("Right cable", "30")
+  (counts, momo) = (tab.texts(css(".tally, .pieces, .carries")), position(tab, "#momo .trunk"))
+
+  // Pema crosses after nine seconds, and one follows every 12 or 13.
+  expect counts[0] == "9 safe crossings"
+  tab.click("Undo")
+  expect sliders(tab) == ["40", "0"] and tab.is_visible("Pause")
+  expect tab.texts(css(".tally, .pieces, .carries")) == counts
+  expect position(tab, "#momo .trunk") == momo
+}
+
+test "a Mend that only rescues a piece leaves Undo as it was" {
+  has_mended = each(true, false)
+  tab = open_page()
+  if has_mended {
+    tab.type("Left cable", "40")
+    tab.click("Mend")
+  }
+
+  tab.click("Bounce")
+  expect becomes_true(3s, () => tab.count(css(".lying")) > 0)
+  tab.click("Mend")
+  expect tab.count(css(".lying")) == 0 and tab.is_disabled("Undo") != has_mended
+  tab.press("u")
+  expect sliders(tab) == [if has_mended { "40" } else { "0" }, "0"]
+}
+
+test "Undo says how many planks it had to leave under Norbu's hooves" {
+  set_time_limit(120s)
+  (count, message) = each(
+    (1, "1 plank stayed in, since a hoof or a piece is on it."),
+    (2, "2 planks stayed in, since hooves or pieces are on them."),
+  )
+
+  tab = open_page()
+  planks: List<Int> = [19, 20, 21, 22]
+  for plank in planks { lift(tab, plank) }
+  tab.click("Mend")
+  expect becomes_true(6s, () => planks.count(plank => is_under_norbu(tab, plank)) == count)
+  tab.click("Undo")
+  expect tab.is_visible(message) and tab.is_disabled("Undo")
+  expect gaps(tab) == planks.filter(plank => not is_under_norbu(tab, plank))
+}
+
+fn is_under_norbu(tab: BrowserTab, plank: Int) -> Bool {
+  hooves_down(tab, :norbu).any(hoof => plank_at(hoof.x) == plank)
+}
+
+// This clicks a plank, so it runs in Chromium, where a disabled button or a slider could swallow
+// keys.
+test "U is heard straight after Mend has been clicked, or with a slider in focus" {
+  tab = open_page()
+  tab.click("Pause")
+  click_at(tab, plank_point(tab, 42))
+  tab.click("Mend")
+  if each(false, true) { tab.focus("Left cable") }
+  tab.press("u")
+  expect gaps(tab) == [42]
+}
+
+test "on a phone, Bounce, Mend, Undo and Pause or Resume are in one row" {
+  set_time_limit(120s)
+  tab = open_blank_tab()
+  if each(false, true) { tab.add_touch_screen() }
+  tab.resize(each(390, 360, 320), 660)
+  tab.visit("/")
+  for last in ["Pause", "Resume"] {
+    row = tab.bounding_box("Bounce").y
+    expect ["Mend", "Undo", last].map(label => tab.bounding_box(label).y) == [row, row, row]
+    expect not tab.overflows_horizontally(css("html, .controls button"))
+    tab.click(last)
+  }
 }

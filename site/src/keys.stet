@@ -4,11 +4,12 @@ import ./footing
 import ./notes
 import ./play
 
-type Action = bounce | mend | pause | footing | notes
+type Action = bounce | mend | undo | pause | footing | notes
 
 const commands: List<Command<Action>> = [
   Command { id: Action.bounce, label: "Bounce", keys: "b" },
   Command { id: Action.mend, label: "Mend the bridge", keys: "m" },
+  Command { id: Action.undo, label: "Undo the last Mend", keys: "u" },
   Command { id: Action.pause, label: "Pause or resume", keys: "p" },
   Command { id: Action.footing, label: "Show the footing", keys: "f" },
   Command { id: Action.notes, label: "Open these notes", keys: "?" },
@@ -22,6 +23,7 @@ pub fn press(event: KeyEvent) {
   match chosen {
     :bounce => play.bounce()
     :mend => play.mend()
+    :undo => play.undo_mend()
     :pause => play.toggle_pause()
     :footing => footing.toggle()
     :notes => notes.open()

@@ -1,4 +1,5 @@
 // The page's world, and the clock that runs it.
+import widgets/toasts
 import ./camera { Camera, close_up, whole_bridge }
 import ./herd { Who }
 import ./deck { Cable, Percent, plank_at }
@@ -97,6 +98,16 @@ pub fn rescue(plank: Int) {
 pub fn mend() {
   for plank in @world.crossing.pieces.keys() { show_rescue(plank) }
   @world.mend()
+}
+
+// Unlike a slider, this doesn't end a pause.
+pub fn undo_mend() {
+  left_in = @world.undo_mend()
+  if left_in == 1 {
+    toasts.show("1 plank stayed in, since a hoof or a piece is on it.")
+  } else if left_in > 1 {
+    toasts.show("{left_in} planks stayed in, since hooves or pieces are on them.")
+  }
 }
 
 fn show_rescue(plank: Int) {
