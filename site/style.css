@@ -20,20 +20,16 @@ main {
 }
 
 /* The last height leaves room for the title above the left tower. */
-.scene { position: relative; flex: 1; min-height: max(24rem, 34vw, 25vw + 10.5rem); }
-.scene > svg { position: absolute; inset: 0; width: 100%; height: 100%; }
+.scene { position: relative; display: grid; flex: 1; min-height: max(24rem, 34vw, 25vw + 10.5rem); }
+.picture { position: relative; display: flex; flex-direction: column; container-type: size; }
+.picture > svg { position: absolute; inset: 0; width: 100%; height: 100%; }
 
-.scene > header {
-  position: absolute;
-  z-index: 1;
-  inset: 1rem var(--gutter) auto;
-  pointer-events: none;
-}
+.picture > header { z-index: 1; padding: 1rem var(--gutter) 0.2rem; pointer-events: none; }
 
 /* Close up, the towers and cables rise into a mist, and are gone before they reach the hint. */
-.scene.close-up > header {
-  inset: 0 0 auto;
-  padding: 1rem var(--gutter) 2.5rem;
+.close-up > header {
+  margin-bottom: -2.3rem;
+  padding-bottom: 2.5rem;
   background: linear-gradient(#d3e6e2 calc(100% - 2.1rem), #d3e6e200);
 }
 .scene h1 { margin: 0; font-size: clamp(1.4rem, 2.5vw, 2.4rem); line-height: 1.15; }

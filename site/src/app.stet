@@ -31,12 +31,14 @@ with Chimes = WebChimes {}
 
 view Page() {
   <main class="light" on.keydown={keys.press(event)}>
-    <div class="scene" class.close-up={play.is_close_up}>
-      <header>
-        <h1>"Yaks on the Footbridge"</h1>
-        <p>"Drag the bridge and let go. Tap a plank to lift it out."</p>
-      </header>
-      <Stage/>
+    <div class="scene">
+      <div class="picture" class.close-up={play.is_close_up}>
+        <header>
+          <h1>"Yaks on the Footbridge"</h1>
+          <p>"Drag the bridge and let go. Tap a plank to lift it out."</p>
+        </header>
+        <Stage/>
+      </div>
       <footer>
         <div class="counts">
           <p class="tally">

@@ -1,6 +1,7 @@
 import test_tabs { becomes_true, css, wait }
+import ./geometry { Point }
 import ./herd { Who }
-import ./reading { open_page, plank_point, hooves_down }
+import ./reading { open_page, plank_point, point_to, position, hooves_down }
 
 with test_tabs
 
@@ -103,4 +104,50 @@ test "in a short window, the whole bridge's left tower stops below the hint" {
   tab.resize(each(1130, 1366, 1920), 500)
   hint = tab.bounding_box(css("header p"))
   expect tab.bounding_boxes(css(".tower"))[0].y > hint.y + hint.height
+}
+
+test "close up, Dolma's and Norbu's bubbles are whole, over their yaks and below the hint" {
+  set_time_limit(120s)
+  tab = open_page()
+  (width, height) = each((1280, 800), (844, 390))
+  tab.resize(width, height)
+  tab.click("Follow Dolma")
+
+  // The bounce is in the middle of the picture, and only reaches her once the camera has.
+  wait(2s)
+  tab.click("Bounce")
+  hint = tab.bounding_box(css("header p"))
+  var seen = Set<Who>()
+  for _ in 0..15 {
+    wait(200ms)
+    for who in [Who.dolma, :norbu] {
+      if tab.count(css(".bubbles #bubble-{who.name}")) == 0 { continue }
+      seen.add(who)
+      bubble = tab.bounding_box(css("#bubble-{who.name}"))
+      yak = tab.bounding_box(css("#{who.name} .fur"))
+      expect hint.y + hint.height < bubble.y and bubble.y + bubble.height < yak.y + 10.0
+      expect 0.0 < bubble.x and bubble.x + bubble.width < F64(width)
+      expect yak.x < bubble.x + bubble.width / 2.0 < yak.x + yak.width
+    }
+  }
+
+  expect seen.size == 2
+}
+
+test "a bubble with room above it is where the stage would draw it, and a drag goes through it" {
+  tab = open_page()
+  tab.click("Bounce")
+  wait(1s)
+  tab.click("Pause")
+  (stage, bubble) = (tab.bounding_box(css("#stage")), tab.bounding_box(css("#bubble-momo")))
+  pixels = stage.width / 1640.0
+  tip = position(tab, "#momo .trunk").plus(Point(12.0, -69.0))
+  expect bubble.width.is_near(96.0 * pixels, 1.0)
+  expect (bubble.x + bubble.width / 2.0).is_near((tip.x + 180.0) * pixels, 1.0)
+  expect (bubble.y + bubble.height).is_near(stage.height / 2.0 + (tip.y + 60.0) * pixels, 1.0)
+
+  point_to(tab, tip.minus(Point(0.0, 20.0)))
+  tab.pointer_down()
+  point_to(tab, tip.plus(Point(0.0, 40.0)))
+  expect tab.count(css(".tug-rope")) == 1
 }

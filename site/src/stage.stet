@@ -37,30 +37,43 @@ pub view Stage() {
     <Bridge world={play.world}/>
     if footing.is_shown { <footing.Overlay world={play.world}/> }
     for yak in play.world.yaks key yak.who {
-      pose = play.world.pose(yak.who)
       <Figure
         who={yak.who}
         mood={yak.mood}
-        pose={pose}
+        pose={play.world.pose(yak.who)}
         carried={play.world.cargo.load(yak.who).carried}
       />
-      if yak.mood is not :walking | :queueing { <Bubble yak={yak} pose={pose}/> }
     }
     <Spillage world={play.world} homecomings={play.homecomings}/>
     <Marker/>
     <TugRope/>
   </svg>
+  <div class="bubbles">
+    for yak in play.world.yaks key yak.who {
+      if yak.mood is :walking | :queueing { continue }
+      <Bubble yak={yak} pose={play.world.pose(yak.who)}/>
+    }
+  </div>
   <SpokenMarker/>
 }
 
+// A bubble isn't part of the stage, so that it can be in front of the mist and stop at the hint.
+// Its style sheet places it, from where its tip is and how wide the camera's view is.
 view Bubble(yak: Yak, pose: Pose) {
-  live above = pose.center.plus(Point(12.0, -92.0 * pose.scale))
+  live tip = pose.center.plus(Point(12.0, -92.0 * pose.scale)).minus(play.camera.center)
 
-  <g id="bubble-{yak.who.name}" class="bubble" transform="translate({@above.svg()})">
+  <svg
+    id="bubble-{yak.who.name}"
+    class="bubble"
+    viewBox="-48 -33 96 33"
+    style.--x={@tip.x}
+    style.--y={@tip.y}
+    style.--view={play.camera.width}
+  >
     <rect x="-48" y="-33" width="96" height="26" rx="13"/>
     <path d="M4-8H18L15 0Z"/>
     <text y="-15">{yak.mood.label}</text>
-  </g>
+  </svg>
 }
 
 view TugRope() {
