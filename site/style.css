@@ -19,9 +19,16 @@ main {
   background: var(--paper);
 }
 
+.scene { position: relative; display: grid; grid-template-rows: 1fr auto; flex: 1 0 24rem; }
+
 /* The last height leaves room for the title above the left tower. */
-.scene { position: relative; display: grid; flex: 1; min-height: max(24rem, 34vw, 25vw + 10.5rem); }
-.picture { position: relative; display: flex; flex-direction: column; container-type: size; }
+.picture {
+  position: relative;
+  display: flex;
+  flex-direction: column;
+  min-height: max(20.5rem, 34vw, 25vw + 10.5rem);
+  container-type: size;
+}
 .picture > svg { position: absolute; inset: 0; width: 100%; height: 100%; }
 
 .picture > header { z-index: 1; padding: 1rem var(--gutter) 0.2rem; pointer-events: none; }
@@ -54,6 +61,21 @@ main {
   color: var(--paper);
   background: #33241dcc;
   font-size: 0.8rem;
+}
+
+/* A phone's picture has no room for these below a slack deck, so they get a strip under it. */
+@media (width < 44rem) {
+  .scene > footer {
+    position: static;
+    display: grid;
+    grid-template-columns: 1fr auto;
+    align-items: center;
+    gap: 0.15rem 0.5rem;
+    padding: 0.2rem var(--gutter);
+    background: var(--ink);
+  }
+  .scene footer p { padding: 0; background: none; }
+  .counts { gap: 0 0.7rem; }
 }
 
 .panel { display: grid; gap: 0.75rem; padding: 0.8rem var(--gutter) 1rem; }

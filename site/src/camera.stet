@@ -6,13 +6,17 @@ pub data Camera { center: Point, width: F64 }
 pub const whole_bridge = Camera { center: Point(640.0, -60.0), width: 1640.0 }
 
 // Looks at a yak and the planks ahead of it, without showing anything past the ends of the scene.
-// It doesn't bob with the yak, since that would hide the bounce.
-pub fn close_up(x: F64, window_size: (Int, Int)) -> Camera {
+// It doesn't bob with the yak, since that would hide the bounce. It does sink as slack lets the
+// deck droop there, which keeps the planks clear of the picture's lower edge.
+pub fn close_up(x: F64, droop: F64, window_size: (Int, Int)) -> Camera {
   // A short window has to stand further back, or a slack deck would hang out of the picture.
   width = (560.0 * F64(window_size.0) / F64(max(window_size.1, 1))).clamp(480.0, 1300.0)
   leeway = (whole_bridge.width - width) / 2.0
   middle = whole_bridge.center.x
-  Camera { center: Point((x + 40.0).clamp(middle - leeway, middle + leeway), 5.0), width }
+
+  // A phone's picture is too short for both a yak on the bank and a slack deck, so it moves further.
+  y = if window_size.0 < 480 { droop - 25.0 } else { 5.0 + droop / 2.0 }
+  Camera { center: Point((x + 40.0).clamp(middle - leeway, middle + leeway), y), width }
 }
 
 pub fn Camera.glide(edit self, goal: Camera, seconds: F64) {
@@ -38,4 +42,4 @@ pub fn Camera.point_at(self, pixel: Point, stage: Point) -> Point {
 
 expect whole_bridge.view_box() == "-180.0 -224.0 1640.0 328.0"
 expect whole_bridge.point_at(Point(90.0, 230.0), Point(820.0, 400.0)) == Point(0.0, 0.0)
-expect close_up(-900.0, (1280, 800)).view_box().starts_with("-180.0 ")
+expect close_up(-900.0, 0.0, (1280, 800)).view_box().starts_with("-180.0 ")

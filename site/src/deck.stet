@@ -99,6 +99,11 @@ pub fn Deck.looseness(self, plank: Int) -> F64 {
   (left + right) / 100.0
 }
 
+// How far the slack lets a plank hang below its taut height. The boardwalks don't hang.
+pub fn Deck.droop(self, plank: Int) -> F64 {
+  if 0 <= plank < span { slack_sag * @looseness(plank) } else { 0.0 }
+}
+
 // A plank is unsteady if it's been moving, or if it's steeply tilted.
 pub fn Deck.shake(self) -> Shake {
   of_planks = List.filled_by(span, plank => {
@@ -111,7 +116,7 @@ pub fn Deck.shake(self) -> Shake {
 }
 
 pub fn Deck.hold(edit self, plank: Int, y: F64) {
-  rest = taut_y(plank) + slack_sag * @looseness(plank)
+  rest = taut_y(plank) + @droop(plank)
 
   // Next to an anchor there's less rope to give.
   give = min(longest_pull, 12.0 * F64(min(plank + 1, span - plank)))

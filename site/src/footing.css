@@ -14,5 +14,5 @@
 .key.filled { background: #d9861c; }
 
 @media (width < 44rem) {
-  .legend { flex-basis: 100%; justify-content: center; order: -1; }
+  .legend { grid-area: 1 / 1 / auto / -1; justify-content: center; }
 }

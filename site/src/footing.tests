@@ -1,5 +1,5 @@
-import test_tabs { css, wait }
-import ./reading { click_at, hooves_down, numbers, open_page, plank_point }
+import test_tabs { css, open_blank_tab, wait }
+import ./reading { click_at, hooves_down, numbers, open_page, plank_point, position }
 
 with test_tabs
 
@@ -55,4 +55,35 @@ test "whichever planks are lifted out, the gaps lose their tints and rings, and 
   }
 
   expect 0 < rings_lost < ringed.sum()
+}
+
+test "as he crosses a slack bridge, Norbu's hooves and dots are clear of the legend and the counts" {
+  set_time_limit(240s)
+  (width, height) = each((390, 660), (1280, 800))
+  tab = open_blank_tab()
+  tab.resize(width, height)
+  tab.visit("/")
+  tab.set_frame_rate(10)
+  if width > 700 { tab.click("Follow Norbu") }
+  for cable in ["Left cable", "Right cable"] { tab.type(cable, "100") }
+  tab.click("Footing")
+  var dots_seen = 0
+  for _ in 0..40 {
+    wait(700ms)
+    (stage, hint) = (tab.bounding_box(css("#stage")), tab.bounding_box(css("header p")))
+    footer = tab.bounding_box(css(".scene footer"))
+    if width < 700 { expect footer.y >= stage.y + stage.height }
+    for part in tab.bounding_boxes(css("#norbu .hoof, .options.coat-norbu circle")) {
+      expect hint.y + hint.height < part.y and part.y + part.height < footer.y
+    }
+
+    dots_seen += tab.count(css(".options.coat-norbu circle"))
+  }
+
+  expect position(tab, "#norbu .trunk").x > 800.0
+  expect dots_seen > 50 and tab.count(css("footer .legend, footer .counts")) == 2
+
+  // The strip's room comes out of the picture, so the controls aren't pushed down.
+  if width < 700 { expect tab.bounding_box(css(".panel")).y == 384.0 }
+  expect not tab.overflows_horizontally(css("html"))
 }

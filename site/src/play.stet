@@ -42,7 +42,8 @@ fn under_way() -> World {
 
 fn framing(scene: World, subject: Who?) -> Camera {
   who = subject else return whole_bridge
-  close_up(scene.body(who).x, Window.size())
+  x = scene.body(who).x
+  close_up(x, scene.deck.droop(plank_at(x)), Window.size())
 }
 
 task run_clock {
