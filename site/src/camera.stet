@@ -14,7 +14,8 @@ pub fn close_up(x: F64, droop: F64, window_size: (Int, Int)) -> Camera {
   leeway = (whole_bridge.width - width) / 2.0
   middle = whole_bridge.center.x
 
-  // A phone's picture is too short for both a yak on the bank and a slack deck, so it moves further.
+  // A phone's picture is too short for both a yak on the bank and a slack deck, so it moves
+  // further.
   y = if window_size.0 < 480 { droop - 25.0 } else { 5.0 + droop / 2.0 }
   Camera { center: Point((x + 40.0).clamp(middle - leeway, middle + leeway), y), width }
 }

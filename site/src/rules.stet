@@ -85,6 +85,13 @@ pub spec fn other_of_pair(leg: Leg) -> Leg {
   }
 }
 
+// A piece lies on the plank, or a hoof is down on it.
+pub spec fn is_occupied(crossing: Crossing, plank: Int) -> Bool {
+  crossing.pieces.has(plank) or any yak in crossing.yaks {
+    any leg: Leg { yak.raised != leg and yak.plank(leg) == plank }
+  }
+}
+
 // A raised hoof's plank is the one that it's heading for.
 pub spec fn is_free(crossing: Crossing, plank: Int) -> Bool {
   0 <= plank < 64

@@ -5,6 +5,7 @@ import ./pose { Pose }
 import ./crossing { Crossing, span }
 import ./deck { Cable, Deck, Percent, plank_x }
 import ./herd { Who }
+import ./rules { is_occupied }
 import ./stance { Leg, Stance }
 import ./steadiness { Shake }
 import ./yak { Leader, Yak }
@@ -78,6 +79,19 @@ pub fn World.mend(edit self) {
   claim every plank: Int { @crossing.has_footing(plank) }
   claim every who: Who { @cargo.load(who).lost == old @cargo.load(who).lost }
 
+  // Undo gets just the gaps and the slack that this took away. If there were none, it's left alone.
+  spec left = old @deck.slack(:left)
+  spec right = old @deck.slack(:right)
+  spec had_gap = any plank: Int { not old @crossing.has_plank(plank) }
+  claim if had_gap or left > 0 or right > 0 {
+    @mended is some(course)
+      and course.left == left
+      and course.right == right
+      and every plank: Int { course.gaps.has(plank) != old @crossing.has_plank(plank) }
+  } else {
+    identical(@mended, old @mended)
+  }
+
   if @has_course() {
     @mended = Course { gaps: @crossing.gaps, left: @deck.slack(:left), right: @deck.slack(:right) }
   }
@@ -92,6 +106,33 @@ pub fn World.can_undo(self) -> Bool { @mended is not none }
 // Lays the last Mend's course out again. It returns how many of its planks had to stay in, for the
 // hoof or the piece that's on them.
 pub fn World.undo_mend(edit self) -> Int {
+  claim not @can_undo()
+  claim match old @mended {
+    none => identical(self, old self)
+    some(course) => {
+      @deck.slack(:left) == course.left
+        and @deck.slack(:right) == course.right
+        and every plank in 0..64 {
+          if course.gaps.has(plank) and not is_occupied(old @crossing, plank) {
+            not @crossing.has_plank(plank)
+          }
+        }
+    }
+  }
+
+  // It never puts a plank in, and takes out only bare ones that the Mend put back.
+  claim every plank: Int {
+    @crossing.has_plank(plank) == old @crossing.has_plank(plank)
+      or (old @crossing.has_plank(plank)
+        and not is_occupied(old @crossing, plank)
+        and old @mended is some(course)
+        and course.gaps.has(plank))
+  }
+
+  // No load, count, piece or hoof changes.
+  claim identical(@cargo, old @cargo) and @crossings() == old @crossings()
+  claim identical(@crossing.pieces, old @crossing.pieces) and @crossing.yaks == old @crossing.yaks
+
   course = @mended.take() else return 0
   @deck.slacken(:left, course.left)
   @deck.slacken(:right, course.right)
@@ -113,6 +154,9 @@ fn World.tick(edit self, seconds: F64) {
   // The yaks judge the planks by the deck's shake at the end of the tick before.
   claim before Crossing.step(_, _, _, _, judged) { judged == old @shake }
   claim @shake == @deck.shake()
+
+  // However long ago the last Mend was, it can still be undone.
+  claim identical(@mended, old @mended)
 
   // No plank comes or goes by itself, and no yak is whisked away before it has crossed.
   claim every plank: Int { @crossing.has_plank(plank) == old @crossing.has_plank(plank) }
