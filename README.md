@@ -103,13 +103,16 @@ so, and the Mend counts as undone. It could instead come out by itself once it's
 ### The picture
 
 - A mood bubble is drawn in front of the mist, and stays below the title and the hint.
-- On a phone, the legend and the counts are under the picture, so they never lie across the deck.
+- In a window under 704 pixels wide, the legend and the counts are in a strip under the picture, so they
+  never lie across the deck. In a wider one they're along its lower edge.
+- A close-up sinks with the slack under its yak, to keep those planks and their dots in view. It doesn't
+  follow a bounce or a tug, so a hard one can still take them to the edge for a moment.
 
 ## What's proved
 
 These hold for every arrangement of planks and yaks, for calls that return. Nothing is proved about
 panics: indexes and sums are checked as the page runs. The claims take "within reach", "trailing"
-and "free" from rules.stet, which says them apart from the code.
+and "free", and what's on a plank, from rules.stet, which says them apart from the code.
 
 Hooves and planks:
 
@@ -163,6 +166,16 @@ Pieces:
 - A yak is unloaded only once all four hooves have landed on the far bank, and all that it carries is
   then delivered.
 
+Undo:
+
+- A Mend that finds a gap or a slack cable remembers just those gaps and both cables' settings. Any other
+  Mend leaves what's remembered alone, and so does the passing of time. That taps and sliders do too is
+  only tested.
+- Undo sets both cables as remembered, and takes out every remembered plank that has no hoof or piece on
+  it. It takes out no other, and never puts one in.
+- It changes no load, piece or hoof, and neither the crossings nor what's delivered or lost.
+- Afterward there's nothing to undo, and with nothing to undo it changes nothing.
+
 The compiler also checks that the page can't raise a hoof, bring a yak round or unload it, or throw, lay
 or lose a piece, by any other route.
 
@@ -181,6 +194,9 @@ or lose a piece, by any other route.
 - Everything on the page: that hooves are drawn on their planks, that no plank can be lifted from under
   one that's drawn on it, the pieces, the cards, the counts, the overlay, the gestures and the keys. The
   tests check when bells ring, but nobody has listened to them.
+- That Undo keeps a pause, when its button is disabled, and how many planks it says have stayed in.
+- Where the bubbles, the legend and the counts are, at a few sizes of window. That a bubble is in front
+  of the mist was only checked by eye.
 
 ## The code
 
