@@ -21,12 +21,13 @@ main {
 
 .scene { position: relative; display: grid; grid-template-rows: 1fr auto; flex: 1 0 24rem; }
 
-/* The last height leaves room for the title above the left tower. */
+/* Only a phone's picture gives up height to the strip under it. The last height leaves room for the
+   title above the left tower. */
 .picture {
   position: relative;
   display: flex;
   flex-direction: column;
-  min-height: max(20.5rem, 34vw, 25vw + 10.5rem);
+  min-height: max(clamp(20.5rem, 84vw, 24rem), 34vw, 25vw + 10.5rem);
   container-type: size;
 }
 .picture > svg { position: absolute; inset: 0; width: 100%; height: 100%; }

@@ -87,3 +87,11 @@ test "as he crosses a slack bridge, Norbu's hooves and dots are clear of the leg
   if width < 700 { expect tab.bounding_box(css(".panel")).y == 384.0 }
   expect not tab.overflows_horizontally(css("html"))
 }
+
+test "in a narrow window that's wider than a phone, the strip takes no height from the picture" {
+  tab = open_page()
+  tab.resize(600, 660)
+  tab.click("Footing")
+  stage = tab.bounding_box(css("#stage"))
+  expect stage.height >= 384.0 and tab.bounding_box(css(".legend")).y >= stage.y + stage.height
+}
