@@ -110,59 +110,62 @@ so, and the Mend counts as undone. It could instead come out by itself once it's
 
 ## What's proved
 
-These hold for every arrangement of planks and yaks, for calls that return. Nothing is proved about
-panics: indexes and sums are checked as the page runs. The claims take "within reach", "trailing"
-and "free", and what's on a plank, from rules.stet, which says them apart from the code.
+These hold for every arrangement of planks and yaks, unless the code panics or hangs, which no proof rules
+out. The proofs have their own definitions of "within reach", "trailing" and "free", in rules.stet.
+
+They're about the simulation, which moves in *ticks* of a sixtieth of a second or less. That a tap, a key
+or a button asks it for the right thing is only tested, and so is that every yak and piece gets its turn
+in each tick.
 
 Hooves and planks:
 
 - Every yak has at least three hooves down, and every hoof that's down has a plank under it. One that's
   bracing, kneeling, waiting, in line or pondering has all four down.
 - Two yaks' hooves are at least six planks apart, and a yak's hind hooves stay behind its fore hooves.
-  There a raised hoof counts as on the plank that it's heading for, so in the air it can be nearer.
+  A raised hoof counts as on the plank that it's heading for, so in the air it can be nearer.
 - Lifting a plank succeeds just when it's one of the bridge's, is still in, and has no hoof or piece
   on it. Lifting one or putting it back changes just that plank, and mending puts them all back. None of
-  these moves a hoof. Which of them a tap or a key asks for is only tested.
+  these moves a hoof.
 - Raising a hoof, landing it and coming round again change no plank, no lying piece and no other yak.
   A yak comes round only from the far bank, and to the near bank, behind all the others.
 
 Steps:
 
-- Every step goes to a plank within reach that no other in reach beats, whether it's forward, backward
-  or after a snatch. A tie goes to the plank nearest the stride that's asked for. Which stride a yak
-  asks for is only tested.
+- Every step goes to the steadiest plank within reach, whether it's forward, backward or after a snatch.
+  A tie goes to the plank nearest the stride that the yak wants. Choosing that stride is only tested.
 - No step aims at a gap or a piece, or moves the yak's other hooves. A hoof comes down within the
   yak's reach of the plank that it left, however often it's snatched on the way.
 - Going forward a yak tries only a trailing leg, and going backward only a leading one. Its other three
   hooves never shorten that leg's reach.
 - It never lifts a hoof while it stands on a plank that's past its tolerance, or toward one that is.
-- It's waiting only if a trailing leg has no tolerable plank in reach, and it always waits when it has
-  tried one in vain.
+- It waits only if a trailing leg has no tolerable plank in reach, and always waits if the leg that it
+  tried has none.
 - A yak that's going forward or waiting does try a step, if its four hooves are on tolerable planks and
-  it isn't told of a yak less than nine planks ahead. That step is backward just when its own clock says
-  that it has waited over four seconds.
-- A hoof whose plank is snatched is given another on the next tick, from either direction and however
-  shaky.
-- The shake that the yaks judge is what the deck gave at the end of the tick before, or none on the very
-  first. Working it out is only tested.
+  it sees no yak less than nine planks ahead. It tries backward if it has waited over four seconds by its
+  own clock, and otherwise forward.
+- A hoof whose plank is snatched is given another on its yak's next turn, from either direction and
+  however shaky.
+- The yaks judge the planks by the deck's shake at the end of the tick before. Working out that shake is
+  only tested.
 
 Pieces:
 
-- For each yak, the pieces that it carries and those of its own that are in the air, on planks,
-  delivered or lost add up to three for every time that it has set out. It never carries more than
-  three. Adding up the five accounts for the page is only tested.
+- A yak's pieces, whether carried, in the air, on planks, delivered or lost, add up to three for every
+  time that it has been loaded. It never carries more than three. That it's loaded just once for each
+  trip is only tested, and so are the totals on the page.
 - A piece lies only on one of the bridge's planks that's in, with no other piece, and with no hoof on it
   or heading for it.
-- A kneeling yak never spills, and a spill throws one piece, aimed within four planks of a hoof. There
-  too a raised hoof counts as where it's heading.
+- A kneeling yak never spills, and a spill throws one piece, aimed within four planks of where a hoof
+  is or is heading.
 - A piece that comes down settles on the nearest free plank within three, the left one on a tie. It's
   lost just when it comes down on a gap or has no such plank.
 - A lying piece hops only to a plank beside it, and only when its own has 12 points of shake or more.
-  It's lost only by such a hop into a gap, or twenty seconds or more after the time that it's marked as
-  having settled.
-- A rescue takes just that piece off the deck, and changes no plank or hoof. The piece goes to its own
-  yak, or is delivered if that yak has been unloaded since. Mending leaves no piece lying, and loses
-  none.
+  It's lost only by such a hop into a gap, or once it has lain for twenty seconds. Supplying that shake
+  from the deck, and noting when the piece first settled, are only tested.
+- A rescue takes just that piece off the deck, and changes no plank or hoof. The piece goes back to its
+  own yak, or is delivered if that yak has finished the trip that it was spilled on. Remembering which
+  trip that was is only tested.
+- Mending leaves no piece lying, and loses none.
 - A yak is unloaded only once all four hooves have landed on the far bank, and all that it carries is
   then delivered.
 
@@ -173,7 +176,8 @@ Undo:
   only tested.
 - Undo sets both cables as remembered, and takes out every remembered plank that has no hoof or piece on
   it. It takes out no other, and never puts one in.
-- It changes no load, piece or hoof, and neither the crossings nor what's delivered or lost.
+- The press changes no load, piece, hoof or count. If it brings back a lot of slack, though, the deck
+  drops, and that can spill a piece a moment later.
 - Afterward there's nothing to undo, and with nothing to undo it changes nothing.
 
 The compiler also checks that the page can't raise a hoof, bring a yak round or unload it, or throw, lay
@@ -194,6 +198,7 @@ or lose a piece, by any other route.
 - Everything on the page: that hooves are drawn on their planks, that no plank can be lifted from under
   one that's drawn on it, the pieces, the cards, the counts, the overlay, the gestures and the keys. The
   tests check when bells ring, but nobody has listened to them.
+- That Mend tightens the cables.
 - That Undo keeps a pause, when its button is disabled, and how many planks it says have stayed in.
 - Where the bubbles, the legend and the counts are, at a few sizes of window. That a bubble is in front
   of the mist was only checked by eye.
