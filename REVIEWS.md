@@ -42,3 +42,57 @@
    set both cables to 100%, turn Footing on and wait 14 seconds. The legend covers most of Norbu's dots,
    including the chosen one. README.md allows that, and the ticket names only a phone. Should wide windows
    get the strip too?
+
+## 2027-01-08, a second look, at 3e0e9b8
+
+The code is the same as in the review above, so its bug and its questions still stand.
+
+### What was tried
+
+- The built page in Chromium, on a phone held sideways and turned during play, with large text, and in
+  dark mode. Also the keys after a slider, a button or Notes has had the focus, and the bells in a pause.
+- Where a tap lands all round a piece, both lying and teetering, close up and from afar.
+- Forty seconds of Norbu's close-up on a fully slack deck, at each of 14 sizes of window.
+- On the simulation, sixty courses of single gaps, a four-plank gap at each of 21 places for ten minutes,
+  slack from 0 to 100% for ten minutes, and six quiet hours at an uneven frame rate. Nothing was wrong.
+  The caravan crossed every course that it should and walked on after each Mend, no taut bridge spilled,
+  and the six hours delivered three pieces for each of 1,659 crossings.
+
+### Two bugs
+
+**1. On a phone held sideways, none of the controls can be reached.**
+
+- *Input:* open the page on a touch screen of 844 by 340, which is a phone on its side under the browser's
+  bar, or turn an upright one to that size. Swipe up to get to the buttons. The touches were Chromium's
+  emulation, and not a real phone's.
+- *Right answer:* Bounce, Mend, Undo, Pause, the sliders, the counts and the cards are in sight, or can be
+  scrolled to. SPEC.md says that you can slacken a cable, and a phone has no keys or wheel to fall back on.
+- *What it did:* the picture filled the screen, and the page never scrolled, from any of six starting
+  places or with two fingers. A swipe tugged the bridge instead, and the first one made three yaks spill.
+  No swipe scrolled at 568 by 320, 667 by 375, 740 by 360 or 932 by 380 either. At 844 by 390, only one
+  from the very bottom edge did, where 6 pixels are left under the picture.
+
+**2. A click on a tilted piece can lift out the next plank, and not rescue the piece.**
+
+- *Input:* at 1280 by 800, follow Norbu as the page opens, and press Bounce two seconds later. Press Pause
+  once his salt bag has settled on the slope behind him. Click the bag's disc 20 pixels to the right of its
+  middle. That's on the disc, which is 48 pixels wide, and above the boards.
+- *Right answer:* the bag is rescued, and every plank stays in. README.md says that "a tap within 22 of its
+  middle counts, unless that's right on another plank's board".
+- *What it did:* the marker said "Lift out", the plank to the right of the bag came out, and the bag stayed
+  where it was, in three tries of three.
+- It's worse while a piece teeters, which is when a miss costs most. Follow Pema as the page opens, press
+  Bounce two seconds later, and pause as her brick near the far bank rocks well to the left. A click just
+  10 pixels left of its middle lifted the plank beside it. With the whole bridge showing, the marker
+  offered "Lift out" 15 pixels from a teetering piece's middle.
+
+### For the owner to decide
+
+1. **The legend and the counts hide dots in a close-up too, in a middling window.** This adds to question 3
+   above. At 768 by 650, follow Norbu, turn Footing on and set both cables to 100%. From 8 to 28 seconds
+   in, his chosen dot is under them a quarter of the time. It's 12 to 18% at 720 by 700, 800 by 600 and
+   1024 by 700, and it never happened under 704 pixels wide. Should these windows get the strip too?
+2. **A close-up can go on for minutes without its yak.** At 390 by 660, where the page follows Norbu, lift
+   three planks in a row by the left tower, ahead of Dolma. He crosses, comes round, and queues out of
+   sight. He wasn't in the picture once in the next two minutes, and nothing said where he was. Should the
+   page say so, or draw back to the whole bridge?
