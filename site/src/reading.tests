@@ -1,5 +1,5 @@
 // Helpers that read the picture back.
-import test_tabs { BrowserTab, becomes_true, css, open_tab, wait }
+import test_tabs { BoundingBox, BrowserTab, becomes_true, css, open_tab, wait }
 import ./herd { Who }
 import ./stance { Leg }
 import ./geometry { Point }
@@ -38,6 +38,19 @@ pub fn point_to(tab: BrowserTab, point: Point) { tab.point_at(css("#stage"), poi
 
 pub fn click_at(tab: BrowserTab, point: Point) {
   point_to(tab, point)
+  tab.pointer_down()
+  tab.pointer_up()
+}
+
+pub fn middle_of(box: BoundingBox) -> Point {
+  Point(box.x + box.width / 2.0, box.y + box.height / 2.0)
+}
+
+// These two take a pixel of a page that hasn't been scrolled.
+pub fn point_to_pixel(tab: BrowserTab, pixel: Point) { tab.point_at(css("main"), pixel.x, pixel.y) }
+
+pub fn click_pixel(tab: BrowserTab, pixel: Point) {
+  point_to_pixel(tab, pixel)
   tab.pointer_down()
   tab.pointer_up()
 }

@@ -1,7 +1,8 @@
-import test_tabs { becomes_true, css, open_blank_tab, wait }
+import test_tabs { BrowserTab, becomes_true, css, open_blank_tab, wait }
 import ./geometry { Point }
 import ./reading {
-  click_at, numbers, open_page, pick, plank_point, plank_with_piece, point_to, position, spill_salt,
+  click_at, click_pixel, middle_of, point_to_pixel, numbers, open_page, pick, plank_point,
+  plank_with_piece, point_to, position, spill_salt,
 }
 
 with test_tabs
@@ -154,4 +155,44 @@ test "a press on a piece lifts no plank, though the piece hops or rolls off befo
   tab.pointer_up()
   expect tab.count(css(".plank.out")) == 0
   expect tab.count(css(".rescued.coat-norbu")) == if does_hop { 1 } else { 0 }
+}
+
+// Follows a yak as the page opens, bounces it two seconds later, and pauses after `time`.
+fn paused_after_bounce(name: Str, time: Duration) -> BrowserTab {
+  tab = open_page()
+  tab.click("Follow {name}")
+  wait(2s)
+  tab.click("Bounce")
+  wait(time)
+  tab.click("Pause")
+  wait(2s)
+  tab
+}
+
+test "a click on a salt bag that lies on a slope rescues it, 20 pixels right of its middle" {
+  set_time_limit(120s)
+  tab = paused_after_bounce("Norbu", 3s)
+  pixel = middle_of(tab.bounding_box(css(".lying.coat-norbu .disc"))).plus(Point(20.0, 0.0))
+  point_to_pixel(tab, pixel)
+  expect tab.texts(css(".marker")) == ["Rescue the salt bag"]
+  click_pixel(tab, pixel)
+  expect tab.texts(css("#about-norbu .carries")) == ["Carries 3 salt bags"]
+  expect tab.count(css(".plank.out")) == 0
+}
+
+test "a click on a teetering brick rescues it, and one on a board that's clear of it lifts that" {
+  set_time_limit(120s)
+  tab = paused_after_bounce("Pema", 19900ms)
+  expect numbers(tab, ".teetering.coat-pema", "transform")[2] <= -35.0
+  plank = plank_with_piece(tab, :pema)
+  click_at(tab, plank_point(tab, plank + 1))
+  expect tab.attribute(css(".plank.out"), "id") == "plank-{plank + 1}"
+  click_at(tab, plank_point(tab, plank + 1))
+
+  click_pixel(
+    tab,
+    middle_of(tab.bounding_box(css(".lying.coat-pema .disc"))).minus(Point(10.0, 0.0)),
+  )
+  expect tab.count(css(".rescued.coat-pema")) == 1
+  expect tab.count(css(".lying.coat-pema, .plank.out")) == 0
 }
