@@ -196,3 +196,86 @@ test "a click on a teetering brick rescues it, and one on a board that's clear o
   expect tab.count(css(".rescued.coat-pema")) == 1
   expect tab.count(css(".lying.coat-pema, .plank.out")) == 0
 }
+
+// A paused page with pieces on the deck: on a slope, hopping, teetering, or crowded on a phone.
+fn strewn_page() -> BrowserTab {
+  (width, name, time) = each(
+    (1280, "Norbu", 3s),
+    (1280, "Norbu", 1200ms),
+    (1280, "Pema", 19900ms),
+    (1280, "Pema", 20100ms),
+    (390, "Momo", 6s),
+  )
+
+  tab = paused_after_bounce(name, time)
+  tab.resize(width, 800)
+  if width == 390 or each(false, true) { tab.click("Whole bridge") }
+  wait(3s)
+  tab
+}
+
+test "however a piece leans, all of its disc and 22 pixels round it are its own, or a nearer one's" {
+  set_time_limit(240s)
+  tab = strewn_page()
+  stage = tab.bounding_box(css("#stage"))
+  drawn_radius = max(17.0 * stage.width / numbers(tab, "#stage", "viewBox")[2], 12.0)
+  middles = tab.bounding_boxes(css(".lying .disc")).map(middle_of)
+  planks = List.filled_by(64, plank => plank).filter(plank => tab.count(css("#piece-{plank}")) == 1)
+  for plank in planks {
+    middle = middle_of(tab.bounding_box(css("#piece-{plank} .disc")))
+    tilt = numbers(tab, "#piece-{plank}", "transform")[2]
+
+    // The first of these are on the rim. The last three are clear of the boards.
+    probes = List.filled_by(12, hour => (30.0 * F64(hour), 1.04 * drawn_radius))
+      + [-40.0, 0.0, 40.0].map(degrees => (degrees, 21.5))
+    for (degrees, distance) in probes {
+      pixel = middle.plus(Point(0.0, -distance).turned((tilt + degrees).to_radians()))
+      is_nearest = middles.all(other => other == middle or other.distance(pixel) > distance + 0.5)
+      if not is_nearest or not (0.0 < pixel.x < stage.width) { continue }
+      point_to_pixel(tab, pixel)
+      expect tab.has_text(css(".marker"), "Rescue")
+      expect position(tab, ".marker") == plank_point(tab, plank)
+    }
+  }
+}
+
+test "however a board leans, each of its corners is its own" {
+  set_time_limit(120s)
+  tab = open_page()
+  for cable in ["Left cable", "Right cable"] { tab.type(cable, "100") }
+  wait(8s)
+  tab.click("Mend")
+  tab.click("Pause")
+  for plank in 0..64 by 7 {
+    tilt = numbers(tab, "#plank-{plank}", "transform")[2].to_radians()
+    for corner in [Point(-4.5, -7.0), Point(10.5, -7.0), Point(4.5, 13.0), Point(-10.5, 13.0)] {
+      point_to(tab, plank_point(tab, plank).plus(corner.turned(tilt)))
+      expect position(tab, ".marker") == plank_point(tab, plank)
+    }
+  }
+}
+
+test "a click on a piece in the air rescues it, and lifts no plank" {
+  set_time_limit(120s)
+  tab = open_page()
+  wait(11s)
+  tab.click("Bounce")
+  expect becomes_true(1s, () => tab.count(css(".flying.coat-norbu")) == 1)
+  wait(each(300ms, 700ms))
+  tab.click("Pause")
+  click_pixel(tab, middle_of(tab.bounding_box(css(".flying.coat-norbu .disc"))))
+  expect tab.count(css(".plank.out, .flying.coat-norbu")) == 0
+  expect tab.count(css(".rescued.coat-norbu")) == 1
+  expect tab.texts(css("#about-norbu .carries")) == ["Carries 3 salt bags"]
+}
+
+test "a click on a piece that has just been lost or rescued lifts no plank" {
+  set_time_limit(120s)
+  tab = spill_salt()
+  state = each("falling", "rescued")
+  if state == "rescued" { tab.click("Mend") }
+  expect becomes_true(21s, () => tab.count(css(".{state}.coat-norbu")) == 1)
+  counts = tab.texts(css(".pieces, .carries"))
+  click_pixel(tab, middle_of(tab.bounding_box(css(".{state}.coat-norbu .disc"))))
+  expect tab.count(css(".plank.out")) == 0 and tab.texts(css(".pieces, .carries")) == counts
+}
