@@ -147,7 +147,35 @@ pub fn Cargo.rescue(edit self, edit crossing: Crossing, plank: Int) {
   }
 
   if not crossing.pieces.has(plank) { return }
-  piece = crossing.pick_up(plank).piece
+  @take_back(crossing.pick_up(plank).piece)
+}
+
+// Rescues the piece of `flights[index]` before it comes down.
+pub fn Cargo.rescue_in_air(edit self, crossing: Crossing, index: Int) {
+  require 0 <= index < @flights.size
+  proved require @agrees_with(crossing.pieces)
+
+  claim @agrees_with(crossing.pieces) and @flights.size == old @flights.size - 1
+
+  // It goes to its own yak, unless that has crossed since. No other account changes.
+  spec piece = old @flights[index].piece
+  claim every who: Who {
+    before = old @load(who)
+    after = @load(who)
+    if piece.owner == who {
+      has_crossed_since = before.has_crossed or before.trips != piece.trip
+      after.carried == before.carried + Int(not has_crossed_since)
+        and after.delivered == before.delivered + Int(has_crossed_since)
+        and after.lost == before.lost
+    } else {
+      identical(after, before)
+    }
+  }
+
+  @take_back(@flights.remove(index).piece)
+}
+
+fn Cargo.take_back(edit self, piece: Piece) {
   if @is_awaited(piece) {
     @loads[Int(piece.owner)].carried += 1
   } else {

@@ -86,3 +86,11 @@ test "a yak spills once in two seconds, until it has nothing left" {
 
   expect carried == [2, 2, 2, 1, 1, 1, 0, 0, 0, 0, 0, 0] and trial.planks() == [29, 30, 31]
 }
+
+test "a piece that's rescued in the air never comes down, and the others still do" {
+  var trial = Trial {}
+  for (who, plank) in [(Who.pema, 10), (:momo, 20), (:tashi, 30)] { trial.throw(who, plank) }
+  trial.cargo.rescue_in_air(trial.crossing, 1)
+  trial.run(1.0)
+  expect trial.planks() == [10, 30] and trial.cargo.load(:momo).carried == 3
+}

@@ -69,6 +69,8 @@ pub fn World.put_back(edit self, plank: Int) { @crossing.put_back(plank) }
 
 pub fn World.rescue(edit self, plank: Int) { @cargo.rescue(edit @crossing, plank) }
 
+pub fn World.rescue_in_air(edit self, index: Int) { @cargo.rescue_in_air(@crossing, index) }
+
 fn World.has_course(self) -> Bool {
   @crossing.planks_out() > 0 or Cable.all.any(cable => @deck.slack(cable) > 0)
 }
