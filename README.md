@@ -83,9 +83,11 @@ so, and the Mend counts as undone. It could instead come out by itself once it's
 - A tap or Enter on a plank with a piece rescues the piece, and leaves the plank in. It counts as
   carried at once, or as delivered if its yak has crossed since spilling it. It flies back even in a
   pause. Mend rescues every piece that's lying, and leaves any that's still in the air.
-- A piece is drawn at least 24 pixels wide, and a tap within 22 of its middle counts, unless that's
-  right on another plank's board. If the piece hops during a tap it's still rescued, and if it rolls
-  off, its plank stays in.
+- A piece is drawn on a disc at least 24 pixels wide. A tap on the disc rescues it, however it leans,
+  whatever is behind it, and even in the air. Where discs overlap, the nearest middle wins. Off the disc,
+  a tap within 22 pixels of its middle counts too, unless that's right on another plank's board or gap.
+- If a piece lands or hops during a tap it's still rescued, and if it rolls off, its plank stays in. A tap
+  on one that's already lost, or is flying home, does nothing.
 - What a yak carries is delivered as its crossing is counted, and it comes round with three more.
 
 ### Undo
@@ -165,6 +167,7 @@ Pieces:
 - A rescue takes just that piece off the deck, and changes no plank or hoof. The piece goes back to its
   own yak, or is delivered if that yak has finished the trip that it was spilled on. Remembering which
   trip that was is only tested.
+- A rescue in the air leaves one piece fewer flying, and credits its yak in the same way.
 - Mending leaves no piece lying, and loses none.
 - A yak is unloaded only once all four hooves have landed on the far bank, and all that it carries is
   then delivered.

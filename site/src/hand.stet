@@ -1,11 +1,12 @@
 // What the pointer or the arrow keys are doing to the bridge. Only one of them tugs at a time.
+import ./bridge { board_at }
 import ./crossing { span }
 import ./deck { plank_at, plank_x }
 import ./geometry { Point }
 import ./marker
 import ./piece { Piece }
 import ./play
-import ./spillage { plank_of_piece_near }
+import ./spillage { is_on_gone_piece, piece_near, piece_under }
 
 // A press becomes a tug once it has moved this many pixels.
 const drag_threshold = 6.0
@@ -13,24 +14,24 @@ const drag_threshold = 6.0
 // A plank is a small and moving target, so this much above or below it counts too.
 const plank_margin = 36.0
 
-// A board is drawn from this far above the line of the deck to this far below it.
-const board_top = -8.0
-const board_bottom = 14.0
-
 // A held key pulls this far in a second, so a tap is a gentle jiggle. It stops beyond what the
 // ropes give.
 const pull_speed = 150.0
 const longest_key_pull = 180.0
 
-// `offset` is how far the deck was below the pointer, so that it doesn't jump when it's grabbed.
-type Press { pointer: Int, pixel: Point, offset: F64, plank: Int?, piece: Piece? }
+// A press on a piece follows it if it lands or hops, and doesn't lift a plank if it has rolled off.
+type Target = plank(Int) | piece(Piece)
 
-// A press on a piece follows it if it hops, and doesn't lift the plank if it has rolled off.
-fn Press.target(self) -> Int? {
-  piece = @piece else return @plank
+fn plank_of(target: Target) -> Int? {
   pieces = play.world.crossing.pieces
-  pieces.keys().first_where(plank => pieces[plank].piece == piece)
+  match target {
+    :plank(plank) => plank
+    :piece(piece) => pieces.keys().first_where(plank => pieces[plank].piece == piece)
+  }
 }
+
+// `offset` is how far the deck was below the pointer, so that it doesn't jump when it's grabbed.
+type Press { pointer: Int, pixel: Point, offset: F64, target: Target? }
 
 // `direction` is 1 for down and -1 for up, and `from` is the deck's height when the key went down.
 type Pull { key: Text, direction: F64, from: F64, length: F64 = 0.0 }
@@ -60,17 +61,28 @@ fn pulled_point() -> Point? {
   Point(plank_x(try marker.marked), held.from + held.direction * held.length)
 }
 
-// A piece is a wider target than its plank, but it leaves the boards beside it to be tapped.
-fn plank_near(point: Point) -> Int? {
+// What's drawn at the point comes before what's only near it, and a piece comes before a plank.
+fn target_at(point: Point) -> Target? {
+  if piece_under(play.world, point) is some(piece) { return :piece(piece) }
+  if is_on_gone_piece(play.world, play.homecomings, point) { return none }
+  if board_at(play.world.deck, point) is some(plank) { return target_on(plank) }
+  if piece_near(play.world, point) is some(piece) { return :piece(piece) }
   depth = point.y - play.world.deck.y_at(point.x)
-  if board_top <= depth <= board_bottom { return plank_at(point.x) }
-  if plank_of_piece_near(play.world, point) is some(plank) { return plank }
-  if depth.abs() <= plank_margin { plank_at(point.x) } else { none }
+  if depth.abs() <= plank_margin { target_on(plank_at(point.x)) } else { none }
+}
+
+fn target_on(plank: Int) -> Target {
+  if play.world.crossing.pieces.get(plank) is some(lying) {
+    :piece(lying.piece)
+  } else {
+    :plank(plank)
+  }
 }
 
 fn plank_to_click() -> Int? {
   event = try @hover
-  plank = try if @press is some(held) { held.target() } else { plank_near(scene_point(event)) }
+  target = try if @press is some(held) { held.target } else { target_at(scene_point(event)) }
+  plank = try plank_of(target)
   if 0 <= plank < span { plank } else { none }
 }
 
@@ -78,13 +90,11 @@ pub fn go_down(event: PointerEvent) {
   if event.button != 0 or @press is not none or @pull is not none { return }
   point = scene_point(event)
   offset = play.world.deck.y_at(point.x) - point.y
-  plank = plank_near(point)
   @press = Press {
     pointer: event.id,
     pixel: Point(event.x, event.y),
     offset,
-    plank,
-    piece: plank.map(pressed => play.world.crossing.pieces.get(pressed)?.piece) else none,
+    target: target_at(point),
   }
 }
 
@@ -157,8 +167,16 @@ pub fn lose_focus() {
 pub fn come_up(event: PointerEvent) {
   held = @press else return
   if held.pointer != event.id { return }
-  if @drag is none and held.target() is some(plank) { marker.press(plank) }
+  if @drag is none and held.target is some(target) { tap(target) }
   release()
+}
+
+fn tap(target: Target) {
+  if plank_of(target) is some(plank) {
+    marker.press(plank)
+  } else if target is :piece(piece) {
+    play.rescue_in_air(piece)
+  }
 }
 
 pub fn cancel(event: PointerEvent) {

@@ -3,7 +3,9 @@ import widgets/toasts
 import ./camera { Camera, close_up, whole_bridge }
 import ./herd { Who }
 import ./deck { Cable, Percent, plank_at }
-import ./piece { Homecoming }
+import ./geometry { Point }
+import ./piece { Homecoming, Piece }
+import ./spillage { place_in_air }
 import ./world { World }
 
 // The page opens with the caravan well on its way.
@@ -96,6 +98,13 @@ pub fn rescue(plank: Int) {
   @world.rescue(plank)
 }
 
+// It's too late if the piece has been lost since it was pressed.
+pub fn rescue_in_air(piece: Piece) {
+  index = @world.cargo.flights.find_where(flight => flight.piece == piece) else return
+  send_home(piece, place_in_air(@world.cargo.flights[index], @world.deck))
+  @world.rescue_in_air(index)
+}
+
 pub fn mend() {
   for plank in @world.crossing.pieces.keys() { show_rescue(plank) }
   @world.mend()
@@ -112,7 +121,10 @@ pub fn undo_mend() {
 }
 
 fn show_rescue(plank: Int) {
-  piece = @world.crossing.pieces[plank].piece
+  send_home(@world.crossing.pieces[plank].piece, @world.deck.point(plank))
+}
+
+fn send_home(piece: Piece, from: Point) {
   is_delivered = not @world.cargo.is_awaited(piece)
-  @homecomings.push(Homecoming { piece, from: @world.deck.point(plank), is_delivered })
+  @homecomings.push(Homecoming { piece, from, is_delivered })
 }

@@ -1,9 +1,8 @@
 // Draws the pieces that are off their yaks, and says which one a tap is on.
 import ./deck { Deck }
 import ./geometry { Point }
-import ./herd { Who }
 import ./loads { Goods }
-import ./piece { Fall, Flight, Homecoming, Lying, fall_time, flight_time, lying_time }
+import ./piece { Fall, Flight, Homecoming, Lying, Piece, fall_time, flight_time, lying_time }
 import ./play
 import ./world { World }
 
@@ -21,14 +20,55 @@ const least_target_width = 44.0
 
 live radius = max(disc_radius, least_disc_width / 2.0 * play.pixel)
 
-// The plank of the nearest lying piece that a tap here would hit.
-pub fn plank_of_piece_near(world: World, point: Point) -> Int? {
-  (plank, distance) = try world.crossing.pieces
-    .map((plank, lying) => {
-      (plank, place_of(lying, plank, world.deck).minus(Point(0.0, @radius)).distance(point))
-    })
-    .min_by(found => found.1)
-  if distance <= max(@radius, least_target_width / 2.0 * play.pixel) { plank } else { none }
+// Where a piece's disc is, both for drawing it and for finding it under a tap. It stands on `foot`,
+// leans about that by `tilt` degrees, and turns about its own middle by `spin`.
+type Disc {
+  piece: Piece,
+  foot: Point,
+  tilt: F64 = 0.0,
+  spin: F64 = 0.0,
+  size: F64 = 1.0,
+  is_teetering: Bool = false,
+}
+
+fn Disc.transform(self) -> Text {
+  "translate({@foot.svg()}) rotate({@tilt.to_fixed(0)}) scale({@size.to_fixed(2)})"
+}
+
+fn Disc.rim_width(self) -> F64 {
+  if @is_teetering { 5.0 } else { 2.5 }
+}
+
+fn distance_to_middle(disc: Disc, point: Point) -> F64 {
+  upright = Point(0.0, -@radius * disc.size)
+  disc.foot.plus(upright.turned(disc.tilt.round().to_radians())).distance(point)
+}
+
+fn covers(disc: Disc, point: Point) -> Bool {
+  with_rim = 1.0 + disc.rim_width() / 2.0 / disc_radius
+  distance_to_middle(disc, point) <= @radius * disc.size * with_rim
+}
+
+// The pieces that can still be rescued, with the nearest to a point first.
+fn loose_discs(world: World, point: Point) -> List<Disc> {
+  lying = world.crossing.pieces.map((plank, lying) => lying_disc(lying, plank, world.deck))
+  flying = world.cargo.flights.map(flight => flying_disc(flight, world.deck))
+  (lying + flying).sorted_by(disc => distance_to_middle(disc, point))
+}
+
+pub fn piece_under(world: World, point: Point) -> Piece? {
+  loose_discs(world, point).first_where(disc => covers(disc, point))?.piece
+}
+
+pub fn piece_near(world: World, point: Point) -> Piece? {
+  reach = least_target_width / 2.0 * play.pixel
+  loose_discs(world, point).first_where(disc => distance_to_middle(disc, point) <= reach)?.piece
+}
+
+// Whether the point is on a piece that's already lost or rescued, and can still be seen.
+pub fn is_on_gone_piece(world: World, homecomings: [Homecoming], point: Point) -> Bool {
+  world.cargo.falls.any(fall => covers(falling_disc(fall, world.deck.time), point))
+    or homecomings.any(homecoming => covers(homing_disc(homecoming, world), point))
 }
 
 pub view Spillage(world: World, homecomings: [Homecoming]) {
@@ -52,67 +92,88 @@ fn arc(from: Point, to: Point, height: F64, part: F64) -> Point {
   from.toward(to, part).minus(Point(0.0, 4.0 * height * part * (1.0 - part)))
 }
 
-view InFlight(flight: Flight, deck: Deck) {
-  part = (deck.time - flight.thrown_at) / flight_time
-  at = arc(flight.from, deck.point(flight.plank), 80.0, part)
+fn progress_of(flight: Flight, deck: Deck) -> F64 { (deck.time - flight.thrown_at) / flight_time }
 
-  <g class="flying coat-{flight.piece.owner.name}" transform="translate({at.svg()})">
-    <Token who={flight.piece.owner} spin={360.0 * part}/>
+pub fn place_in_air(flight: Flight, deck: Deck) -> Point {
+  arc(flight.from, deck.point(flight.plank), 80.0, progress_of(flight, deck))
+}
+
+fn flying_disc(flight: Flight, deck: Deck) -> Disc {
+  Disc {
+    piece: flight.piece,
+    foot: place_in_air(flight, deck),
+    spin: 360.0 * progress_of(flight, deck),
+  }
+}
+
+view InFlight(flight: Flight, deck: Deck) {
+  disc = flying_disc(flight, deck)
+
+  <g class="flying coat-{flight.piece.owner.name}" transform={disc.transform()}>
+    <Token disc={disc}/>
   </g>
 }
 
-fn place_of(lying: Lying, plank: Int, deck: Deck) -> Point {
+fn lying_disc(lying: Lying, plank: Int, deck: Deck) -> Disc {
   part = min((deck.time - lying.moved_at) / hop_time, 1.0)
-  arc(deck.point(lying.came_from), deck.point(plank), 14.0, part)
+  teetered = deck.time - lying.settled_at - (lying_time - teeter_time)
+  rocking = if teetered >= 0.0 { (16.0 + 8.0 * teetered) * (teetered * 13.0).sin() } else { 0.0 }
+  Disc {
+    piece: lying.piece,
+    foot: arc(deck.point(lying.came_from), deck.point(plank), 14.0, part),
+    tilt: deck.slope(plank).atan().to_degrees() + rocking,
+    is_teetering: teetered >= 0.0,
+  }
 }
 
 view OnPlank(plank: Int, lying: Lying, deck: Deck) {
-  at = place_of(lying, plank, deck)
-  teetered = deck.time - lying.settled_at - (lying_time - teeter_time)
-  rocking = if teetered >= 0.0 { (16.0 + 8.0 * teetered) * (teetered * 13.0).sin() } else { 0.0 }
-  tilt = deck.slope(plank).atan().to_degrees() + rocking
+  disc = lying_disc(lying, plank, deck)
 
   <g
     id="piece-{plank}"
     class="lying coat-{lying.piece.owner.name}"
-    class.teetering={teetered >= 0.0}
-    transform="translate({at.svg()}) rotate({tilt.to_fixed(0)})"
+    class.teetering={disc.is_teetering}
+    transform={disc.transform()}
   >
-    <Token who={lying.piece.owner} spin={0.0}/>
+    <Token disc={disc}/>
   </g>
 }
 
 // It dwindles as it drops toward the river, far below the middle of the bridge.
-view Falling(fall: Fall, now: F64) {
+fn falling_disc(fall: Fall, now: F64) -> Disc {
   part = (now - fall.lost_at) / fall_time
-  at = fall.from.toward(Point(660.0, 300.0), part * part)
+  foot = fall.from.toward(Point(660.0, 300.0), part * part)
+  Disc { piece: fall.piece, foot, size: 1.0 - 0.85 * part, spin: 540.0 * part }
+}
 
-  <g
-    class="falling coat-{fall.piece.owner.name}"
-    transform="translate({at.svg()}) scale({(1.0 - 0.85 * part).to_fixed(2)})"
-  >
-    <Token who={fall.piece.owner} spin={540.0 * part}/>
+view Falling(fall: Fall, now: F64) {
+  disc = falling_disc(fall, now)
+
+  <g class="falling coat-{fall.piece.owner.name}" transform={disc.transform()}>
+    <Token disc={disc}/>
   </g>
 }
 
 // The load shows it already, so it shrinks into that as it arrives.
-view FlyingHome(homecoming: Homecoming, world: World) {
-  (who, part) = (homecoming.piece.owner, homecoming.progress)
-  home = if homecoming.is_delivered { far_bank } else { world.pose(who).saddle() }
-  at = arc(homecoming.from, home, 70.0, part)
+fn homing_disc(homecoming: Homecoming, world: World) -> Disc {
+  (piece, part) = (homecoming.piece, homecoming.progress)
+  home = if homecoming.is_delivered { far_bank } else { world.pose(piece.owner).saddle() }
+  foot = arc(homecoming.from, home, 70.0, part)
+  Disc { piece, foot, size: 1.0 - 0.6 * part * part, spin: -360.0 * part }
+}
 
-  <g
-    class="rescued coat-{who.name}"
-    transform="translate({at.svg()}) scale({(1.0 - 0.6 * part * part).to_fixed(2)})"
-  >
-    <Token who={who} spin={-360.0 * part}/>
+view FlyingHome(homecoming: Homecoming, world: World) {
+  disc = homing_disc(homecoming, world)
+
+  <g class="rescued coat-{homecoming.piece.owner.name}" transform={disc.transform()}>
+    <Token disc={disc}/>
   </g>
 }
 
 // It stands on the origin.
-view Token(who: Who, spin: F64) {
-  <g transform="scale({(@radius / disc_radius).to_fixed(2)}) translate(0 {-disc_radius}) rotate({spin.to_fixed(0)})">
-    <circle class="disc" r={disc_radius}/>
-    <g transform="translate(0 10) scale(0.7)"><Goods who={who}/></g>
+view Token(disc: Disc) {
+  <g transform="scale({(@radius / disc_radius).to_fixed(2)}) translate(0 {-disc_radius}) rotate({disc.spin.to_fixed(0)})">
+    <circle class="disc" r={disc_radius} stroke-width={disc.rim_width()}/>
+    <g transform="translate(0 10) scale(0.7)"><Goods who={disc.piece.owner}/></g>
   </g>
 }

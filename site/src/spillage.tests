@@ -83,7 +83,10 @@ test "in a pause, a click or Enter rescues a piece as the marker says, and a sec
   if by_key { tab.press("enter") } else { click_at(tab, plank_point(tab, plank)) }
   expect tab.count(css(".plank.out, .lying.coat-norbu")) == 0 and tab.is_visible("Resume")
   expect tab.count(css("#norbu .goods")) == 3
-  expect tab.texts(css("#about-norbu .carries, .marker")) == ["Lift out", "Carries 3 salt bags"]
+  expect tab.texts(css("#about-norbu .carries")) == ["Carries 3 salt bags"]
+
+  // Until it has flown off, it's between the pointer and the plank.
+  expect tab.texts(css(".marker")) == if by_key { ["Lift out"] } else { [] }
 
   // It flies from the plank to Norbu's back.
   expect position(tab, ".rescued").distance(plank_point(tab, plank)) < 1.0
@@ -91,7 +94,7 @@ test "in a pause, a click or Enter rescues a piece as the marker says, and a sec
   saddle = position(tab, "#norbu .trunk").minus(Point(15.0, 57.0))
   expect position(tab, ".rescued").distance(saddle) < 45.0
   wait(200ms)
-  expect tab.count(css(".rescued")) == 0
+  expect tab.count(css(".rescued")) == 0 and tab.texts(css(".marker")) == ["Lift out"]
 
   if by_key { tab.press("enter") } else { click_at(tab, plank_point(tab, plank)) }
   expect tab.attribute(css(".plank.out"), "id") == "plank-{plank}"
@@ -197,26 +200,24 @@ test "a click on a teetering brick rescues it, and one on a board that's clear o
   expect tab.count(css(".lying.coat-pema, .plank.out")) == 0
 }
 
-// A paused page with pieces on the deck: on a slope, hopping, teetering, or crowded on a phone.
-fn strewn_page() -> BrowserTab {
-  (width, name, time) = each(
-    (1280, "Norbu", 3s),
-    (1280, "Norbu", 1200ms),
-    (1280, "Pema", 19900ms),
-    (1280, "Pema", 20100ms),
-    (390, "Momo", 6s),
-  )
-
-  tab = paused_after_bounce(name, time)
-  tab.resize(width, 800)
-  if width == 390 or each(false, true) { tab.click("Whole bridge") }
-  wait(3s)
-  tab
-}
-
 test "however a piece leans, all of its disc and 22 pixels round it are its own, or a nearer one's" {
   set_time_limit(240s)
-  tab = strewn_page()
+
+  // These leave pieces that have just landed, lie on a slope, or teeter to either side.
+  (name, time) = each(("Norbu", 1200ms), ("Norbu", 3s), ("Pema", 19900ms), ("Pema", 20100ms))
+  tab = paused_after_bounce(name, time)
+  point_round_each_piece(tab)
+  tab.click("Whole bridge")
+  wait(2s)
+  point_round_each_piece(tab)
+
+  // From this far off, the discs cover several boards and each other.
+  tab.resize(390, 800)
+  wait(200ms)
+  point_round_each_piece(tab)
+}
+
+fn point_round_each_piece(tab: BrowserTab) {
   stage = tab.bounding_box(css("#stage"))
   drawn_radius = max(17.0 * stage.width / numbers(tab, "#stage", "viewBox")[2], 12.0)
   middles = tab.bounding_boxes(css(".lying .disc")).map(middle_of)
@@ -244,8 +245,12 @@ test "however a board leans, each of its corners is its own" {
   tab = open_page()
   for cable in ["Left cable", "Right cable"] { tab.type(cable, "100") }
   wait(8s)
-  tab.click("Mend")
   tab.click("Pause")
+
+  // The drop has spilled some pieces, which would be in front of the boards until they're home.
+  tab.click("Mend")
+  expect tab.count(css(".rescued")) > 0
+  wait(1s)
   for plank in 0..64 by 7 {
     tilt = numbers(tab, "#plank-{plank}", "transform")[2].to_radians()
     for corner in [Point(-4.5, -7.0), Point(10.5, -7.0), Point(4.5, 13.0), Point(-10.5, 13.0)] {
