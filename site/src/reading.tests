@@ -1,5 +1,5 @@
 // Helpers that read the picture back.
-import test_tabs { BoundingBox, BrowserTab, becomes_true, css, open_tab, wait }
+import test_tabs { BoundingBox, BrowserTab, becomes_true, css, open_blank_tab, open_tab, wait }
 import ./herd { Who }
 import ./stance { Leg }
 import ./geometry { Point }
@@ -9,6 +9,19 @@ pub fn open_page() -> BrowserTab {
   tab = open_tab("/")
   tab.set_frame_rate(10)
   tab
+}
+
+pub fn open_window(width: Int, height: Int, is_touch: Bool = false) -> BrowserTab {
+  tab = open_blank_tab()
+  if is_touch { tab.add_touch_screen() }
+  tab.resize(width, height)
+  tab.visit("/")
+  tab.set_frame_rate(10)
+  tab
+}
+
+pub fn slacken_both(tab: BrowserTab) {
+  for cable in ["Left cable", "Right cable"] { tab.type(cable, "100") }
 }
 
 // The numbers in a path or a transform.

@@ -2,7 +2,7 @@ import test_tabs { BrowserTab, becomes_true, css, open_blank_tab, wait }
 import ./geometry { Point }
 import ./reading {
   click_at, click_pixel, middle_of, point_to_pixel, numbers, open_page, pick, plank_point,
-  plank_with_piece, point_to, position, spill_salt,
+  plank_with_piece, point_to, position, slacken_both, spill_salt,
 }
 
 with test_tabs
@@ -243,7 +243,7 @@ fn point_round_each_piece(tab: BrowserTab) {
 test "however a board leans, each of its corners is its own" {
   set_time_limit(120s)
   tab = open_page()
-  for cable in ["Left cable", "Right cable"] { tab.type(cable, "100") }
+  slacken_both(tab)
   wait(8s)
   tab.click("Pause")
 

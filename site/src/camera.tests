@@ -1,0 +1,56 @@
+import test_tabs { BoundingBox, BrowserTab, css, wait }
+import ./reading { open_window, slacken_both }
+
+fn deck_on_screen(tab: BrowserTab) -> List<BoundingBox> {
+  tab.bounding_boxes(css(".plank, .options circle, .trunk"))
+}
+
+// The camera never quite stops gliding.
+fn is_in_place(now: [BoundingBox], before: [BoundingBox]) -> Bool {
+  now.size == before.size
+    and List
+      .filled_by(now.size, i => (now[i].x - before[i].x).hypot(now[i].y - before[i].y))
+      .all(moved => moved < 0.5)
+}
+
+test "Mend in a pause leaves a slack deck where it is, and the close-up rises with it afterward"
+    with test_tabs {
+  set_time_limit(240s)
+  (width, height) = each((390, 660), (1280, 800))
+  tab = open_window(width, height)
+  if width > 700 { tab.click("Follow Norbu") }
+  slacken_both(tab)
+  tab.click("Footing")
+  wait(14s)
+  tab.click("Pause")
+  wait(2s)
+  before = deck_on_screen(tab)
+  tab.click("Mend")
+  wait(10s)
+  expect is_in_place(deck_on_screen(tab), before)
+
+  tab.click("Resume")
+  (hint, footer) = (tab.bounding_box(css("header p")), tab.bounding_box(css(".scene footer")))
+  for _ in 0..10 {
+    wait(300ms)
+    for part in tab.bounding_boxes(css("#norbu .hoof, #norbu .fur")) {
+      expect hint.y + hint.height < part.y and part.y + part.height < footer.y
+    }
+  }
+}
+
+test "Undo in a pause leaves Dolma and her hen where they are" with test_tabs {
+  set_time_limit(240s)
+  tab = open_window(390, 660)
+  tab.click("Follow Dolma")
+  slacken_both(tab)
+  tab.click("Mend")
+  wait(20s)
+  tab.click("Pause")
+  wait(2s)
+  before = deck_on_screen(tab)
+  tab.click("Undo")
+  wait(3s)
+  expect tab.value("Left cable") == "100" and tab.value("Right cable") == "100"
+  expect is_in_place(deck_on_screen(tab), before)
+}
