@@ -1,14 +1,24 @@
 // Which part of the scene is in the picture.
+import ./deck { plank_at }
 import ./geometry { Point, approach }
+import ./herd { Who }
+import ./world { World }
 
 pub data Camera { center: Point, width: F64 }
 
 pub const whole_bridge = Camera { center: Point(640.0, -60.0), width: 1640.0 }
 
+// Where the camera is heading.
+pub fn framing(world: World, subject: Who?, window_size: (Int, Int)) -> Camera {
+  who = subject else return whole_bridge
+  x = world.body(who).x
+  close_up(x, world.deck.droop(plank_at(x)), window_size)
+}
+
 // Looks at a yak and the planks ahead of it, without showing anything past the ends of the scene.
 // It doesn't bob with the yak, since that would hide the bounce. It does sink as slack lets the
 // deck droop there, which keeps the planks clear of the picture's lower edge.
-pub fn close_up(x: F64, droop: F64, window_size: (Int, Int)) -> Camera {
+fn close_up(x: F64, droop: F64, window_size: (Int, Int)) -> Camera {
   // A short window has to stand further back, or a slack deck would hang out of the picture.
   width = (560.0 * F64(window_size.0) / F64(max(window_size.1, 1))).clamp(480.0, 1300.0)
   leeway = (whole_bridge.width - width) / 2.0

@@ -1,4 +1,5 @@
 import test_tabs { BoundingBox, BrowserTab, css, wait }
+import ./deck { Cable, Percent }
 import ./reading { open_window, slacken_both }
 
 fn deck_on_screen(tab: BrowserTab) -> List<BoundingBox> {
@@ -53,4 +54,39 @@ test "Undo in a pause leaves Dolma and her hen where they are" with test_tabs {
   wait(3s)
   expect tab.value("Left cable") == "100" and tab.value("Right cable") == "100"
   expect is_in_place(deck_on_screen(tab), before)
+}
+
+type Plank = Int where 0 <= it < 64
+type Tenths = Int where 0 <= it <= 30
+type Pixels = Int where 320 <= it <= 2560
+type Move = slacken(Cable, Percent) | lift(Plank) | rescue(Plank) | mend | undo
+
+fn make(edit world: World, move: Move) {
+  match move {
+    :slacken(cable, slack) => world.deck.slacken(cable, slack)
+    :lift(plank) => world.lift_out(plank) catch _ {}
+    :rescue(plank) => world.rescue(plank)
+    :mend => world.mend()
+    :undo => _ = world.undo_mend()
+  }
+}
+
+fn under_way() -> World {
+  var world = World()
+  world.advance(36.0)
+  world
+}
+
+test "nothing that's done to the bridge moves any yak's close-up until time passes" (
+  moves: List<(Move, Tenths)>,
+  width: Pixels,
+  height: Pixels,
+) {
+  var world = under_way()
+  for (move, tenths) in moves {
+    before = Who.all.map(who => framing(world, who, (width, height)))
+    make(edit world, move)
+    expect Who.all.map(who => framing(world, who, (width, height))) == before
+    world.advance(F64(tenths) / 10.0)
+  }
 }

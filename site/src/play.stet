@@ -1,6 +1,6 @@
 // The page's world, and the clock that runs it.
 import widgets/toasts
-import ./camera { Camera, close_up, whole_bridge }
+import ./camera { framing, whole_bridge }
 import ./herd { Who }
 import ./deck { Cable, Percent, plank_at }
 import ./geometry { Point }
@@ -26,7 +26,7 @@ pub var homecomings: List<Homecoming> = []
 
 // On a phone, the whole bridge is too small to play with.
 pub var followed: Who? = if Window.size().0 < 700 { :norbu } else { none }
-pub var camera = framing(@world, @followed)
+pub var camera = framing(@world, @followed, Window.size())
 
 var window_width = Window.size().0
 
@@ -42,12 +42,6 @@ fn under_way() -> World {
   fresh
 }
 
-fn framing(scene: World, subject: Who?) -> Camera {
-  who = subject else return whole_bridge
-  x = scene.body(who).x
-  close_up(x, scene.deck.droop(plank_at(x)), Window.size())
-}
-
 task run_clock {
   var last_frame = await Window.next_frame()
   loop {
@@ -56,7 +50,7 @@ task run_clock {
     last_frame = now
     if not @is_paused { @world.advance(seconds) }
     @window_width = Window.size().0
-    @camera.glide(framing(@world, @followed), seconds)
+    @camera.glide(framing(@world, @followed, Window.size()), seconds)
     if not @homecomings.is_empty() { fly_home(seconds) }
   }
 }
