@@ -109,6 +109,8 @@ so, and the Mend counts as undone. It could instead come out by itself once it's
   never lie across the deck. In a wider one they're along its lower edge.
 - A close-up sinks with the slack under its yak, to keep those planks and their dots in view. It doesn't
   follow a bounce or a tug, so a hard one can still take them to the edge for a moment.
+- A change of slack moves a close-up only as time passes, so in a pause neither Mend nor Undo moves the
+  deck on the screen.
 
 ## What's proved
 

@@ -19,6 +19,7 @@ const hand_width = 2.2
 const taut_sag = 46.0
 const slack_sag = 84.0
 const wind_force = 210.0
+const droop_rate = 4.0
 
 // These turn a plank's speed, in units a second, into points of shake. The yaks are used to the
 // little that their own tread causes.
@@ -47,6 +48,8 @@ type Bead { y: F64, speed: F64 = 0.0, tremor: F64 = 0.0, load: F64 = 0.0 }
 pub type Deck {
   beads: List<Bead>,
   slacks: [Percent; 2] = [0, 0],
+  // These trail `slacks`, much as the planks do. No force depends on them.
+  slacks_so_far: [F64; 2] = [0.0, 0.0],
   pub readonly grip: Grip? = none,
   pub readonly time: F64 = 0.0,
 }
@@ -93,15 +96,21 @@ pub fn Deck.slacken(edit self, cable: Cable, slack: Percent) { @slacks[Int(cable
 
 // How loosely a plank hangs, from 0 to 1. It's most in the middle of a slack cable's half.
 pub fn Deck.looseness(self, plank: Int) -> F64 {
+  looseness_from(F64(@slack(:left)), F64(@slack(:right)), plank)
+}
+
+fn looseness_from(left_slack: F64, right_slack: F64, plank: Int) -> F64 {
   part = part_of_span(plank)
-  left = F64(@slack(:left)) * (pi * min(part / 0.62, 1.0)).sin().powi(2)
-  right = F64(@slack(:right)) * (pi * min((1.0 - part) / 0.62, 1.0)).sin().powi(2)
+  left = left_slack * (pi * min(part / 0.62, 1.0)).sin().powi(2)
+  right = right_slack * (pi * min((1.0 - part) / 0.62, 1.0)).sin().powi(2)
   (left + right) / 100.0
 }
 
-// How far the slack lets a plank hang below its taut height. The boardwalks don't hang.
+// How far the slack has let a plank down from its taut height by now. A change of slack takes time
+// to show here, as it does in the planks. The boardwalks don't hang.
 pub fn Deck.droop(self, plank: Int) -> F64 {
-  if 0 <= plank < span { slack_sag * @looseness(plank) } else { 0.0 }
+  if not (0 <= plank < span) { return 0.0 }
+  slack_sag * looseness_from(@slacks_so_far[0], @slacks_so_far[1], plank)
 }
 
 // A plank is unsteady if it's been moving, or if it's steeply tilted.
@@ -116,7 +125,7 @@ pub fn Deck.shake(self) -> Shake {
 }
 
 pub fn Deck.hold(edit self, plank: Int, y: F64) {
-  rest = taut_y(plank) + @droop(plank)
+  rest = taut_y(plank) + slack_sag * @looseness(plank)
 
   // Next to an anchor there's less rope to give.
   give = min(longest_pull, 12.0 * F64(min(plank + 1, span - plank)))
@@ -146,6 +155,10 @@ pub fn Deck.press(edit self, x: F64, weight: F64) {
 // The springs are stable for steps of up to a sixtieth of a second.
 pub fn Deck.advance(edit self, seconds: F64) {
   @time += seconds
+  for i, slack in @slacks {
+    @slacks_so_far[i] = approach(@slacks_so_far[i], F64(slack), droop_rate, seconds)
+  }
+
   forces =
     List.filled_by(span, plank => @rope_force(plank) + @cable_force(plank) + @hand_force(plank))
   for plank, force in forces {
