@@ -1,5 +1,7 @@
-import test_tabs { css, open_blank_tab, wait }
-import ./reading { click_at, hooves_down, numbers, open_page, plank_point, position }
+import test_tabs { BrowserTab, css, open_blank_tab, wait }
+import ./reading {
+  click_at, hooves_down, numbers, open_page, open_window, plank_point, position, slacken_both,
+}
 
 with test_tabs
 
@@ -94,4 +96,35 @@ test "in a narrow window that's wider than a phone, the strip takes no height fr
   tab.click("Footing")
   stage = tab.bounding_box(css("#stage"))
   expect stage.height >= 384.0 and tab.bounding_box(css(".legend")).y >= stage.y + stage.height
+}
+
+// Each part is between the hint and the picture's lower edge, with nothing of the footer's over it.
+fn expect_in_plain_view(tab: BrowserTab, selector: Str) {
+  (picture, hint) = (tab.bounding_box(css(".picture")), tab.bounding_box(css("header p")))
+  covers = tab.bounding_boxes(css(".scene footer p, .scene footer button"))
+  for part in tab.bounding_boxes(css(selector)) {
+    expect hint.y + hint.height < part.y and part.y + part.height < picture.y + picture.height
+    expect not covers.any(cover => cover.overlaps(part))
+  }
+}
+
+test "in a wider window, the dots on a fully slack bridge are whole and uncovered" {
+  set_time_limit(240s)
+  (width, height, is_close) =
+    each((768, 650, true), (1024, 700, true), (1920, 860, false), (1366, 650, false))
+  tab = open_window(width, height)
+  if is_close { tab.click("Follow Norbu") }
+  slacken_both(tab)
+  tab.click("Footing")
+  wait(8s)
+  dots = if is_close { ".options.coat-norbu circle" } else { ".options circle" }
+  var times_seen = 0
+  for _ in 0..40 {
+    wait(500ms)
+    if tab.count(css(dots)) == 0 { continue }
+    expect_in_plain_view(tab, dots)
+    times_seen += 1
+  }
+
+  expect times_seen > 20
 }
