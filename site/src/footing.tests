@@ -1,4 +1,4 @@
-import test_tabs { BrowserTab, css, open_blank_tab, wait }
+import test_tabs { BrowserTab, becomes_true, css, open_blank_tab, wait }
 import ./reading {
   click_at, hooves_down, numbers, open_page, open_window, plank_point, position, slacken_both,
 }
@@ -127,4 +127,31 @@ test "in a wider window, the dots on a fully slack bridge are whole and uncovere
   }
 
   expect times_seen > 20
+}
+
+test "in any shape of window, a deck at its lowest is in plain view with its dots, near or far" {
+  set_time_limit(240s)
+  is_close = each(false, true)
+  tab = open_page()
+  if is_close { tab.click("Follow Norbu") }
+  slacken_both(tab)
+  tab.click("Footing")
+  wait(8s)
+  expect becomes_true(20s, () => hooves_down(tab, :norbu).any(hoof => hoof.y > 170.0))
+  tab.click("Pause")
+  for width in [320, 568, 704, 844, 1130, 1536, 2560] {
+    for height in [320, 500, 650, 900] {
+      if width > 4 * height { continue }
+      tab.resize(width, height)
+      wait(if is_close { 1s } else { 100ms })
+      expect_in_plain_view(
+        tab,
+        if is_close {
+          "#norbu .hoof, .options.coat-norbu circle"
+        } else {
+          ".plank, .options circle"
+        },
+      )
+    }
+  }
 }
