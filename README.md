@@ -105,8 +105,9 @@ so, and the Mend counts as undone. It could instead come out by itself once it's
 ### The picture
 
 - A mood bubble is drawn in front of the mist, and stays below the title and the hint.
-- In a window under 704 pixels wide, the legend and the counts are in a strip under the picture, so they
-  never lie across the deck. In a wider one they're along its lower edge.
+- The legend and the counts are in a strip under the picture, so they never lie across the deck.
+- A picture that's too short for everything gives up sky as the cables slacken, to keep the deck and its
+  dots in view.
 - A close-up sinks with the slack under its yak, to keep those planks and their dots in view. It doesn't
   follow a bounce or a tug, so a hard one can still take them to the edge for a moment.
 - A change of slack moves a close-up only as time passes, so in a pause neither Mend nor Undo moves the

@@ -19,17 +19,10 @@ main {
   background: var(--paper);
 }
 
-.scene { position: relative; display: grid; grid-template-rows: 1fr auto; flex: 1 0 24rem; }
+.scene { display: grid; grid-template-rows: 1fr auto; flex: 1 0 24rem; }
 
-/* Only a phone's picture gives up height to the strip under it. The last height leaves room for the
-   title above the left tower. */
-.picture {
-  position: relative;
-  display: flex;
-  flex-direction: column;
-  min-height: max(clamp(20.5rem, 84vw, 24rem), 34vw, 25vw + 10.5rem);
-  container-type: size;
-}
+/* Its least height is set by the camera, which has to know it. */
+.picture { position: relative; display: flex; flex-direction: column; container-type: size; }
 .picture > svg { position: absolute; inset: 0; width: 100%; height: 100%; }
 
 .picture > header { z-index: 1; padding: 1rem var(--gutter) 0.2rem; pointer-events: none; }
@@ -43,40 +36,23 @@ main {
 .scene h1 { margin: 0; font-size: clamp(1.4rem, 2.5vw, 2.4rem); line-height: 1.15; }
 .scene header p { margin: 0.2rem 0 0; }
 
+/* The legend and the counts have a strip under the picture, where they can't hide the deck. Its row
+   has room for two lines, so that a count that grows doesn't move the picture. */
 .scene > footer {
-  position: absolute;
-  inset: auto var(--gutter) 0.7rem;
-  display: flex;
-  justify-content: space-between;
-  align-items: end;
-  flex-wrap: wrap;
-  gap: 0.3rem;
-  pointer-events: none;
-}
-.counts { display: flex; flex-wrap: wrap; gap: 0.3rem; }
-.scene footer button { pointer-events: auto; }
-.scene footer p {
-  margin: 0;
-  padding: 0.2rem 0.7rem;
-  border-radius: 1rem;
+  display: grid;
+  grid-template-columns: 1fr auto 1fr;
+  align-items: center;
+  gap: 0.15rem 0.5rem;
+  padding: 0.2rem var(--gutter);
   color: var(--paper);
-  background: #33241dcc;
-  font-size: 0.8rem;
+  background: var(--ink);
 }
+.scene footer p { margin: 0; font-size: 0.8rem; line-height: 0.875rem; }
+.counts { display: flex; flex-wrap: wrap; align-content: center; gap: 0 0.7rem; min-height: 1.75rem; white-space: nowrap; }
+.scene footer button, .invitation { grid-column: -2; justify-self: end; text-align: end; }
 
-/* A phone's picture has no room for these below a slack deck, so they get a strip under it. */
 @media (width < 44rem) {
-  .scene > footer {
-    position: static;
-    display: grid;
-    grid-template-columns: 1fr auto;
-    align-items: center;
-    gap: 0.15rem 0.5rem;
-    padding: 0.2rem var(--gutter);
-    background: var(--ink);
-  }
-  .scene footer p { padding: 0; background: none; }
-  .counts { gap: 0 0.7rem; }
+  .scene > footer { grid-template-columns: 1fr auto; }
 }
 
 .panel { display: grid; gap: 0.75rem; padding: 0.8rem var(--gutter) 1rem; }

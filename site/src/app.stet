@@ -1,6 +1,7 @@
 import icons { Icon }
 import widgets/toasts
 import widgets/tooltips
+import ./camera { least_height }
 import ./cargo { Cargo }
 import ./chimes { Chimes, WebChimes }
 import ./controls { Controls }
@@ -32,7 +33,7 @@ with Chimes = WebChimes {}
 view Page() {
   <main class="light" on.keydown={keys.press(event)}>
     <div class="scene">
-      <div class="picture" class.close-up={play.is_close_up}>
+      <div class="picture" class.close-up={play.is_close_up} style.min-height="{least_height(play.window_size).ceil()}px">
         <header>
           <h1>"Yaks on the Footbridge"</h1>
           <p>"Drag the bridge and let go. Tap a plank to lift it out."</p>
@@ -54,7 +55,7 @@ view Page() {
             <Icon name={icons.zoom_out}/>"Whole bridge"
           </button>
         } else {
-          <p>"Pick a yak below to look closer"</p>
+          <p class="invitation">"Pick a yak below to look closer"</p>
         }
       </footer>
     </div>

@@ -1,5 +1,6 @@
 // Which part of the scene is in the picture.
-import ./deck { plank_at }
+import ./crossing { span }
+import ./deck { Deck, plank_at }
 import ./geometry { Point, approach }
 import ./herd { Who }
 import ./world { World }
@@ -8,11 +9,40 @@ pub data Camera { center: Point, width: F64 }
 
 pub const whole_bridge = Camera { center: Point(640.0, -60.0), width: 1640.0 }
 
+// A yak's hooves and dots are within this many planks of its middle.
+const dot_reach = 7
+
+// The yaks' weight and the wind take a plank up to 70 below its bare height, and a dot ends 35
+// below its plank.
+const dot_depth = 105.0
+
+// The picture is at least this many pixels high, and also takes any that the page has left over.
+pub fn least_height(window_size: (Int, Int)) -> F64 {
+  (width, height) = (F64(window_size.0), F64(window_size.1))
+
+  // Only a phone's picture gives up height to the strip under it.
+  usual = max((0.84 * width).clamp(328.0, 384.0), max(0.34 * width, 0.25 * width + 168.0))
+
+  // The strip, the controls and the cards take no more than this.
+  below = if width < 1200.0 { 420.0 } else { 280.0 }
+  max(usual, height - below)
+}
+
 // Where the camera is heading.
 pub fn framing(world: World, subject: Who?, window_size: (Int, Int)) -> Camera {
-  who = subject else return whole_bridge
+  who = subject else return whole_bridge.lowered_to(world.deck, 0, span - 1, window_size)
   x = world.body(who).x
-  close_up(x, world.deck.droop(plank_at(x)), window_size)
+  plank = plank_at(x)
+  close_up(x, world.deck.droop(plank), window_size)
+    .lowered_to(world.deck, plank - dot_reach, plank + dot_reach, window_size)
+}
+
+// Where the picture is too short, it gives up some sky to keep the dots under these planks.
+fn Camera.lowered_to(self, deck: Deck, first: Int, last: Int, window_size: (Int, Int)) -> Camera {
+  half_height = least_height(window_size) / 2.0 * @width / F64(max(window_size.0, 1))
+  var y = @center.y
+  for plank in first..=last { y = max(y, deck.bare_y(plank) + dot_depth - half_height) }
+  Camera { center: Point(@center.x, y), width: @width }
 }
 
 // Looks at a yak and the planks ahead of it, without showing anything past the ends of the scene.

@@ -90,3 +90,31 @@ test "nothing that's done to the bridge moves any yak's close-up until time pass
     world.advance(F64(tenths) / 10.0)
   }
 }
+
+test "whatever the slack and the gaps, a quiet bridge's dots are above a flat picture's lower edge" (
+  left: Percent,
+  right: Percent,
+  gap: Plank,
+) {
+  (width, height) = (1920, 480)
+  var world = under_way()
+  world.deck.slacken(:left, left)
+  world.deck.slacken(:right, right)
+  for plank in gap..(gap + 4) {
+    world.lift_out(plank) catch _ {}
+  }
+
+  // A sudden change of slack is a hard bounce, so that's left to die down.
+  world.advance(8.0)
+  for _ in 0..40 {
+    world.advance(0.7)
+    for yak in world.yaks {
+      for subject in [some(yak.who), none] {
+        camera = framing(world, subject, (width, height))
+        stage = Point(F64(width), least_height((width, height)))
+        lower_edge = camera.point_at(stage, stage).y
+        for plank in yak.options { expect world.deck.y(plank) + 35.0 < lower_edge }
+      }
+    }
+  }
+}

@@ -113,6 +113,11 @@ pub fn Deck.droop(self, plank: Int) -> F64 {
   slack_sag * looseness_from(@slacks_so_far[0], @slacks_so_far[1], plank)
 }
 
+// Where a plank would hang by now, with no weight, wind or waves.
+pub fn Deck.bare_y(self, plank: Int) -> F64 {
+  if 0 <= plank < span { taut_y(plank) + @droop(plank) } else { 0.0 }
+}
+
 // A plank is unsteady if it's been moving, or if it's steeply tilted.
 pub fn Deck.shake(self) -> Shake {
   of_planks = List.filled_by(span, plank => {

@@ -14,5 +14,5 @@
 .key.filled { background: #d9861c; }
 
 @media (width < 44rem) {
-  .legend { grid-area: 1 / 1 / auto / -1; justify-content: center; }
+  .legend { grid-area: 1 / 1 / auto / -1; justify-content: center; min-height: 1.1rem; }
 }

@@ -28,10 +28,10 @@ pub var homecomings: List<Homecoming> = []
 pub var followed: Who? = if Window.size().0 < 700 { :norbu } else { none }
 pub var camera = framing(@world, @followed, Window.size())
 
-var window_width = Window.size().0
+pub var window_size = Window.size()
 
 // How far one pixel of the screen is in the scene.
-pub live pixel = @camera.width / F64(max(@window_width, 1))
+pub live pixel = @camera.width / F64(max(@window_size.0, 1))
 
 // It takes the camera a moment to draw back.
 pub live is_close_up = @followed is not none or @camera.width < 0.98 * whole_bridge.width
@@ -49,8 +49,8 @@ task run_clock {
     seconds = min((now - last_frame) / 1000.0, longest_frame)
     last_frame = now
     if not @is_paused { @world.advance(seconds) }
-    @window_width = Window.size().0
-    @camera.glide(framing(@world, @followed, Window.size()), seconds)
+    @window_size = Window.size()
+    @camera.glide(framing(@world, @followed, @window_size), seconds)
     if not @homecomings.is_empty() { fly_home(seconds) }
   }
 }
