@@ -1,6 +1,7 @@
 // Where the page puts things in windows of different shapes.
 import test_tabs { BoundingBox, BrowserTab, css, wait }
 import ./geometry { Point }
+import ./herd { Who }
 import ./reading { middle_of, open_window, plank_point }
 
 with test_tabs
@@ -114,4 +115,22 @@ test "on a laptop the whole page fits, before and after a card is picked" {
     screen.tab.click(step)
     wait(2s)
   }
+}
+
+test "in any window from 320 pixels each way, the buttons show with the deck, and a finger reaches everything" {
+  set_time_limit(240s)
+  screen = touch_screen(each(320, 480, 704, 1130, 2560), each(320, 420, 640, 900))
+  tab = screen.tab
+  if tab.is_visible("Whole bridge") { screen.tap("Whole bridge") }
+  tab.press("f")
+  tab.press("p")
+  wait(1500ms)
+  expect screen.shows(css(".picture, .scene footer, .actions button, #plank-32"))
+  expect is_title_clear_of_towers(tab) and not tab.overflows_horizontally(css("html"))
+
+  for target in ["Left cable", "Right cable", "Footing", "Bells", "Field notes"] {
+    screen.swipe_to(target)
+  }
+
+  for who in Who.all { screen.swipe_to("Follow {who.title}") }
 }
