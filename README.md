@@ -104,6 +104,9 @@ so, and the Mend counts as undone. It could instead come out by itself once it's
 
 ### The picture
 
+- In any window at least 320 pixels each way, the picture leaves room for Bounce, Mend, Undo and Pause.
+  Whatever else doesn't fit is a swipe away, from anywhere below the picture. A swipe on the picture tugs.
+- The title and the hint are above the left tower, or between the towers if the window is too short.
 - A mood bubble is drawn in front of the mist, and stays below the title and the hint.
 - The legend and the counts are in a strip under the picture, so they never lie across the deck.
 - A picture that's too short for everything gives up sky as the cables slacken, to keep the deck and its

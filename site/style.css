@@ -19,7 +19,7 @@ main {
   background: var(--paper);
 }
 
-.scene { display: grid; grid-template-rows: 1fr auto; flex: 1 0 24rem; }
+.scene { display: grid; grid-template-rows: 1fr auto; flex: 1 0 min(24rem, 100svh - 6rem); }
 
 /* Its least height is set by the camera, which has to know it. */
 .picture { position: relative; display: flex; flex-direction: column; container-type: size; }
@@ -35,6 +35,11 @@ main {
 }
 .scene h1 { margin: 0; font-size: clamp(1.4rem, 2.5vw, 2.4rem); line-height: 1.15; }
 .scene header p { margin: 0.2rem 0 0; }
+
+/* With no room above the left tower, the title goes between the two. */
+@media (height < calc(30vw + 23rem)) {
+  .picture > header { display: grid; justify-items: center; text-align: center; }
+}
 
 /* The legend and the counts have a strip under the picture, where they can't hide the deck. Its row
    has room for two lines, so that a count that grows doesn't move the picture. */
@@ -56,6 +61,13 @@ main {
 }
 
 .panel { display: grid; gap: 0.75rem; padding: 0.8rem var(--gutter) 1rem; }
+
+@media (height < 28rem) {
+  .picture > header { padding-top: 0.3rem; }
+  .scene h1 { font-size: 1.15rem; }
+  .scene header p { margin: 0; font-size: 0.75rem; }
+  .panel { gap: 0.5rem; padding-top: 0.4rem; }
+}
 
 .toasts { --toasts-inset: 4rem 1rem auto auto; }
 

@@ -33,7 +33,11 @@ with Chimes = WebChimes {}
 view Page() {
   <main class="light" on.keydown={keys.press(event)}>
     <div class="scene">
-      <div class="picture" class.close-up={play.is_close_up} style.min-height="{least_height(play.window_size).ceil()}px">
+      <div
+        class="picture"
+        class.close-up={play.is_close_up}
+        style.min-height="{least_height(play.window_size).ceil()}px"
+      >
         <header>
           <h1>"Yaks on the Footbridge"</h1>
           <p>"Drag the bridge and let go. Tap a plank to lift it out."</p>

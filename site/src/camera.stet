@@ -20,12 +20,17 @@ const dot_depth = 105.0
 pub fn least_height(window_size: (Int, Int)) -> F64 {
   (width, height) = (F64(window_size.0), F64(window_size.1))
 
-  // Only a phone's picture gives up height to the strip under it.
-  usual = max((0.84 * width).clamp(328.0, 384.0), max(0.34 * width, 0.25 * width + 168.0))
+  // Only a phone's picture gives up height to the strip under it. A wide one needs room for both
+  // the towers and a slack deck.
+  usual = max((0.84 * width).clamp(328.0, 384.0), 0.29 * width)
 
   // The strip, the controls and the cards take no more than this.
   below = if width < 1200.0 { 420.0 } else { 280.0 }
-  max(usual, height - below)
+
+  // The picture takes every swipe as a tug, so it never fills the window. The strip, which has two
+  // rows in a narrow one, and the first row of controls stay in sight, and can be swiped.
+  kept_in_sight = if width < 704.0 { 120.0 } else { 100.0 }
+  min(max(usual, height - below), height - kept_in_sight)
 }
 
 // Where the camera is heading.

@@ -56,6 +56,20 @@ test "Undo in a pause leaves Dolma and her hen where they are" with test_tabs {
   expect is_in_place(deck_on_screen(tab), before)
 }
 
+test "in a pause, the words that Mend and Undo change don't push the picture about" with test_tabs {
+  set_time_limit(120s)
+  tab = open_window(each(320, 390, 704, 1200), 900, is_touch: true)
+  slacken_both(tab)
+  tab.click("Pause")
+  wait(2s)
+  before = deck_on_screen(tab)
+  for label in ["Mend", "Undo"] {
+    tab.click(label)
+    wait(500ms)
+    expect is_in_place(deck_on_screen(tab), before)
+  }
+}
+
 type Plank = Int where 0 <= it < 64
 type Tenths = Int where 0 <= it <= 30
 type Pixels = Int where 320 <= it <= 2560

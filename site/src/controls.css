@@ -3,7 +3,8 @@
 
 .cables { flex: 1 1 19rem; flex-wrap: nowrap; justify-content: center; gap: 1.25rem; }
 .winch { flex: 0 1 13rem; gap: 0; font-size: 0.85rem; }
-.winch span { display: flex; justify-content: space-between; align-items: baseline; }
+/* If these words wrapped, a Mend would change the picture's height. */
+.winch span { display: flex; justify-content: space-between; align-items: baseline; white-space: nowrap; }
 .winch input { width: 100%; min-width: 0; }
 
 .group :global(button[aria-pressed="true"]) { color: var(--paper); background: var(--ink); }
@@ -15,4 +16,6 @@
 }
 @media (width < 22rem) {
   .actions :global(svg) { display: none; }
+  .cables { gap: 0.75rem; }
+  .winch small { font-size: 0.75rem; }
 }

@@ -16,3 +16,7 @@
 @media (width < 44rem) {
   .legend { grid-area: 1 / 1 / auto / -1; justify-content: center; min-height: 1.1rem; }
 }
+@media (width < 22rem) {
+  .legend { gap: 0 0.3rem; }
+  .scale { width: 2rem; }
+}

@@ -143,7 +143,7 @@ test "in any shape of window, a deck at its lowest is in plain view with its dot
     for height in [320, 500, 650, 900] {
       if width > 4 * height { continue }
       tab.resize(width, height)
-      wait(if is_close { 1s } else { 100ms })
+      wait(1s)
       expect_in_plain_view(
         tab,
         if is_close {

@@ -2,7 +2,7 @@
 import test_tabs { BoundingBox, BrowserTab, css, wait }
 import ./geometry { Point }
 import ./herd { Who }
-import ./reading { middle_of, open_window, plank_point }
+import ./reading { middle_of, open_window, plank_point, slacken_both }
 
 with test_tabs
 
@@ -45,10 +45,8 @@ fn Screen.swipe_to(self, target: Str) {
     if box.y + box.height > height {
       @swipe(Point(6.0, height - 30.0), Point(6.0, height - 130.0))
     } else {
-      @swipe(
-        Point(width / 2.0 + 70.0, middle_of(box).y),
-        Point(width / 2.0 - 70.0, middle_of(box).y),
-      )
+      from = Point(width - 20.0, middle_of(box).y)
+      @swipe(from, from.minus(Point(min(box.x + box.width + 20.0 - width, width - 40.0), 0.0)))
     }
   }
 
@@ -133,4 +131,20 @@ test "in any window from 320 pixels each way, the buttons show with the deck, an
   }
 
   for who in Who.all { screen.swipe_to("Follow {who.title}") }
+}
+
+test "however short the window, the title and the hint are clear of the whole bridge's towers" {
+  set_time_limit(240s)
+  tab = open_window(1280, 800)
+  if each(false, true) { slacken_both(tab) }
+  wait(2s)
+  tab.click("Pause")
+  for width in [568, 844, 1024, 1130, 1366, 1920] {
+    // The title goes back over the left tower at the third of these.
+    for height in [340, 500, width * 3 / 10 + 369, 1000] {
+      tab.resize(width, height)
+      wait(1s)
+      expect is_title_clear_of_towers(tab)
+    }
+  }
 }
