@@ -1,6 +1,7 @@
 import test_tabs { becomes_true, css, wait }
 import ./geometry { Point }
-import ./reading { click_at, numbers, open_window, plank_point }
+import ./herd { Who }
+import ./reading { click_at, numbers, open_window, plank_point, position }
 
 with test_tabs
 
@@ -27,4 +28,31 @@ test "while Norbu queues out of a phone's close-up, the page says so, clear of t
     norbu = tab.bounding_box(css("#norbu"))
     expect 0.0 < norbu.x + norbu.width < 20.0
   }
+}
+
+test "all the way round, there's a line just when the followed yak is wholly out of the picture" {
+  set_time_limit(240s)
+  (who, width, height) = each((Who.pema, 1280, 800), (:momo, 390, 660))
+  tab = open_window(width, height)
+  tab.click("Follow {who.title}")
+  var places = List<Text>()
+  for _ in 0..160 {
+    parts = tab.bounding_boxes(css("#{who.name} :is(path, rect)"))
+    inside =
+      parts.map(box => min(box.x + box.width, F64(width) - box.x)).max() else panic("it's drawn")
+    x = position(tab, "#{who.name} .trunk").x
+    place = if x < 0.0 { "near bank" } else if x > 1280.0 { "far bank" } else { "bridge" }
+
+    // The box round a part that's turned is a little bigger than the part.
+    if inside > 12.0 { expect tab.count(css(".whereabouts")) == 0 }
+    if inside < 0.0 {
+      expect tab.texts(css(".whereabouts")) == ["{who.title} is out of sight on the {place}."]
+      if places.last() != place { places.push(place) }
+    }
+
+    if places.has("near bank") and inside > 12.0 { break }
+    wait(300ms)
+  }
+
+  expect places.has("far bank") and places.last() == "near bank"
 }
