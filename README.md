@@ -113,6 +113,9 @@ so, and the Mend counts as undone. It could instead come out by itself once it's
   dots in view.
 - A close-up sinks with the slack under its yak, to keep those planks and their dots in view. It doesn't
   follow a bounce or a tug, so a hard one can still take them to the edge for a moment.
+- While the followed yak is wholly out of the picture, the close-up stays at that end of the bridge, and a
+  line under the hint gives the yak's name and its bank. In the moment before the camera reaches a yak
+  that's on the bridge, the line says that instead.
 - A change of slack moves a close-up only as time passes, so in a pause neither Mend nor Undo moves the
   deck on the screen.
 

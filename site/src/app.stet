@@ -12,6 +12,7 @@ import ./play
 import ./roster { Roster }
 import ./stage { Stage }
 import ./stance { Stance }
+import ./whereabouts { Whereabouts }
 import ./world { World }
 import ./yak { Yak }
 
@@ -41,6 +42,7 @@ view Page() {
         <header>
           <h1>"Yaks on the Footbridge"</h1>
           <p>"Drag the bridge and let go. Tap a plank to lift it out."</p>
+          <Whereabouts/>
         </header>
         <Stage/>
       </div>

@@ -16,7 +16,7 @@ pub view Figure(who: Who, mood: Mood, pose: Pose, carried: Int) {
       class="trunk"
       transform="translate({pose.center.svg()}) rotate({pose.pitch.to_fixed(1)}) scale({pose.scale})"
     >
-      <g transform="translate(-54 -30) rotate({(pose.sway * 0.7 + 8.0).to_fixed(1)})">
+      <g transform="translate(-54 -30) rotate({tail_angle(pose).to_fixed(1)})">
         <path class="mane" d="M3-3Q-12-2-15 16Q-21 30-15 44L-11 38-7 48-3 38 1 42Q4 26-3 14Z"/>
       </g>
       <Coat/>
@@ -34,6 +34,31 @@ pub view Figure(who: Who, mood: Mood, pose: Pose, carried: Int) {
       </g>
     </g>
   </g>
+}
+
+fn tail_angle(pose: Pose) -> F64 { pose.sway * 0.7 + 8.0 }
+
+// The points of a `Figure` that can be furthest forward or back: its ear, horn, tail and hooves.
+pub fn extremities(who: Who, pose: Pose) -> List<Point> {
+  ear_and_horn: List<Point> = if who == :momo {
+    [Point(37.0, -2.0), Point(37.0, 11.0)]
+  } else {
+    [Point(31.0, -2.0), Point(31.0, 9.0), Point(31.0, -26.0), Point(24.0, -44.0)]
+  }
+
+  head = ear_and_horn.map(point => {
+    placed(placed(point, Point(20.0, 2.0), -12.0), Point(48.0, -26.0), pose.nod)
+  })
+
+  tail = [Point(-12.0, 6.0), Point(-18.0, 30.0), Point(-15.0, 44.0)]
+    .map(point => placed(point, Point(-54.0, -30.0), tail_angle(pose)))
+  (head + tail).map(point => placed(point.times(pose.scale), pose.center, pose.pitch))
+    + pose.limbs.map(limb => limb.hoof.minus(Point(6.0 * pose.scale, 0.0)))
+}
+
+// Where "translate(origin) rotate(degrees)" puts a point.
+fn placed(point: Point, origin: Point, degrees: F64) -> Point {
+  origin.plus(point.turned(degrees.to_radians()))
 }
 
 view JointedLeg(limb: Limb, scale: F64) {
