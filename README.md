@@ -21,12 +21,6 @@ To run it you need Node 22.15 or later, and to test it, Chromium too.
     stet run --watch
     stet prove --thorough && stet test --thorough --scripts
 
-## An open question
-
-What should Undo do with a plank that has a hoof or a piece on it by then? Rules 3 and 5 forbid taking
-it out, and moving the piece would change a load or a count. For now that plank stays in, the page says
-so, and the Mend counts as undone. It could instead come out by itself once it's clear.
-
 ## The rules
 
 1. A yak always has at least three hooves on planks.
@@ -37,6 +31,9 @@ so, and the Mend counts as undone. It could instead come out by itself once it's
 5. A piece lies only on a plank that's in, and never shares it with a hoof or another piece.
 6. Undo takes out only planks that the last Mend put back, and never puts a plank in.
 7. Pressing Undo changes no yak's load, and none of the counts.
+8. In any window at least 320 pixels each way, every control can be reached by touch alone.
+9. A tap on a piece as it's drawn never lifts a plank, and rescues a piece if there's one to rescue.
+10. In a pause, neither Mend nor Undo moves the deck on the screen.
 
 ### Walking
 
@@ -69,6 +66,7 @@ so, and the Mend counts as undone. It could instead come out by itself once it's
 - A load *swings hard* when it's **more than 45 degrees** from hanging straight down. One bounce under
   a walking yak mid-bridge takes it past 50, and on a taut bridge that's left alone it has never been
   seen past 35.
+- A sudden change of slack may swing a load hard too, whether a slider, Mend or Undo made it.
 - A load that swings hard throws one piece, the way that it's swinging, and at most once in two
   seconds. A kneeling yak never spills. The first piece goes three planks past the hooves, the second
   two and the last one, and each is in the air for 0.8 seconds.
@@ -96,16 +94,16 @@ so, and the Mend counts as undone. It could instead come out by itself once it's
   that only rescues pieces leaves Undo as it was.
 - Undo lifts out the planks that it put back, and returns both cables to their settings from just before
   it, even if they've been moved since. Planks that have been lifted since stay out.
-- A plank with a hoof or a piece on it stays in, and a message says how many did. One that a hoof is only
-  heading for comes out, as it does for a tap.
+- A plank with a hoof or a piece on it stays in, and a message says how many did. Undo is used up all the
+  same. A plank that a hoof is only heading for comes out, as it does for a tap.
 - Undo doesn't wind back time: the caravan carries on, and rescued pieces stay rescued. It works in a
   pause, and doesn't end it.
 - Undo is disabled, and U does nothing, before the first Mend and once the last has been undone.
 
 ### The picture
 
-- In any window at least 320 pixels each way, the picture leaves room for Bounce, Mend, Undo and Pause.
-  Whatever else doesn't fit is a swipe away, from anywhere below the picture. A swipe on the picture tugs.
+- In a short window, the picture shrinks to leave room for Bounce, Mend, Undo and Pause. Whatever else
+  doesn't fit is a swipe away, from the strip or the controls. A swipe on the picture tugs the bridge.
 - The title and the hint are above the left tower, or between the towers if the window is too short.
 - A mood bubble is drawn in front of the mist, and stays below the title and the hint.
 - The legend and the counts are in a strip under the picture, so they never lie across the deck.
@@ -116,8 +114,7 @@ so, and the Mend counts as undone. It could instead come out by itself once it's
 - While the followed yak is wholly out of the picture, the close-up stays at that end of the bridge, and a
   line under the hint gives the yak's name and its bank. In the moment before the camera reaches a yak
   that's on the bridge, the line says that instead.
-- A change of slack moves a close-up only as time passes, so in a pause neither Mend nor Undo moves the
-  deck on the screen.
+- A change of slack moves the picture only as time passes, as it does the deck.
 
 ## What's proved
 
@@ -212,8 +209,11 @@ or lose a piece, by any other route.
   tests check when bells ring, but nobody has listened to them.
 - That Mend tightens the cables.
 - That Undo keeps a pause, when its button is disabled, and how many planks it says have stayed in.
-- Where the bubbles, the legend and the counts are, at a few sizes of window. That a bubble is in front
-  of the mist was only checked by eye.
+- Rules 8 to 10: reaching the controls in twenty sizes of window, what a tap hits all round a disc or a
+  board, and that only time moves a close-up. The touches are Chromium's, and not a real phone's.
+- Where the title, the bubbles, the dots, the legend and the counts are, in some dozens of windows, and
+  when the page says that a yak is out of sight. That a bubble is in front of the mist was only checked
+  by eye.
 
 ## The code
 
@@ -228,7 +228,7 @@ It's all in site/src.
 | Where things are drawn | geometry, pose, rigging, camera |
 | The page's state and input | play, hand, marker, keys |
 | The picture | stage, scenery, bridge, figure, loads, spillage, footing |
-| Around the picture | app, controls, roster, notes, bells, chimes |
+| Around the picture | app, controls, roster, whereabouts, notes, bells, chimes |
 
 The page uses Stet's look, icons, dialog, toasts, tooltips and shortcuts. It leaves out
 extra/zoomable, whose drag and arrow keys pan the picture, since here they tug the bridge and pick
