@@ -110,7 +110,9 @@ To run it you need Node 22.15 or later, and to test it, Chromium too.
 - A picture that's too short for everything gives up sky as the cables slacken, to keep the deck and its
   dots in view.
 - A close-up sinks with the slack under its yak, to keep those planks and their dots in view. It doesn't
-  follow a bounce or a tug, so a hard one can still take them to the edge for a moment.
+  follow a bounce or a tug, so a hard one can still take them to the edge for a moment. In a
+  short picture it also rises on the banks, to keep its yak out of the mist. It can then cut off a slack
+  deck further along.
 - While the followed yak is wholly out of the picture, the close-up stays at that end of the bridge, and a
   line under the hint gives the yak's name and its bank. In the moment before the camera reaches a yak
   that's on the bridge, the line says that instead.

@@ -16,6 +16,10 @@ const dot_reach = 7
 // below its plank.
 const dot_depth = 105.0
 
+// A yak with its load is about this tall, and the mist behind the title this many pixels deep.
+const yak_height = 140.0
+const mist_depth = 80.0
+
 // The picture is at least this many pixels high, and also takes any that the page has left over.
 pub fn least_height(window_size: (Int, Int)) -> F64 {
   (width, height) = (F64(window_size.0), F64(window_size.1))
@@ -39,12 +43,19 @@ pub fn framing(world: World, subject: Who?, window_size: (Int, Int)) -> Camera {
   x = world.body(who).x
   plank = plank_at(x)
   close_up(x, world.deck.droop(plank), window_size)
+    .raised_to(world.deck.bare_y(plank) - yak_height, window_size)
     .lowered_to(world.deck, plank - dot_reach, plank + dot_reach, window_size)
+}
+
+// Where the picture is too short, it gives up some of the gorge to keep `top` out of the mist.
+fn Camera.raised_to(self, top: F64, window_size: (Int, Int)) -> Camera {
+  clear_sky = (least_height(window_size) / 2.0 - mist_depth) * @pixel(window_size)
+  Camera { center: Point(@center.x, min(@center.y, top + clear_sky)), width: @width }
 }
 
 // Where the picture is too short, it gives up some sky to keep the dots under these planks.
 fn Camera.lowered_to(self, deck: Deck, first: Int, last: Int, window_size: (Int, Int)) -> Camera {
-  half_height = least_height(window_size) / 2.0 * @width / F64(max(window_size.0, 1))
+  half_height = least_height(window_size) / 2.0 * @pixel(window_size)
   var y = @center.y
   for plank in first..=last { y = max(y, deck.bare_y(plank) + dot_depth - half_height) }
   Camera { center: Point(@center.x, y), width: @width }
@@ -71,6 +82,9 @@ pub fn Camera.glide(edit self, goal: Camera, seconds: F64) {
   @center.y = approach(@center.y, goal.center.y, rate, seconds)
   @width = approach(@width, goal.width, rate, seconds)
 }
+
+// How far one pixel of the screen is in the scene.
+pub fn Camera.pixel(self, window_size: (Int, Int)) -> F64 { @width / F64(max(window_size.0, 1)) }
 
 pub fn Camera.edges(self) -> (F64, F64) { (@center.x - @width / 2.0, @center.x + @width / 2.0) }
 

@@ -148,3 +148,14 @@ test "however short the window, the title and the hint are clear of the whole br
     }
   }
 }
+
+test "in a short window, a close-up on the bank has Dolma's hen below the hint" {
+  set_time_limit(120s)
+  (width, height) = each((1366, 650), (844, 340), (667, 375))
+  tab = open_window(width, height)
+  tab.click("Pause")
+  tab.click("Follow Dolma")
+  wait(2s)
+  hint = tab.bounding_box(css("header p"))
+  expect tab.bounding_box(css("#dolma")).y > hint.y + hint.height + 10.0
+}

@@ -30,8 +30,7 @@ pub var camera = framing(@world, @followed, Window.size())
 
 pub var window_size = Window.size()
 
-// How far one pixel of the screen is in the scene.
-pub live pixel = @camera.width / F64(max(@window_size.0, 1))
+pub live pixel = @camera.pixel(@window_size)
 
 // It takes the camera a moment to draw back.
 pub live is_close_up = @followed is not none or @camera.width < 0.98 * whole_bridge.width
