@@ -37,9 +37,7 @@ main {
 .scene header p { margin: 0.2rem 0 0; }
 
 /* With no room above the left tower, the title goes between the two. */
-@media (height < calc(30vw + 23rem)) {
-  .picture > header { display: grid; justify-items: center; text-align: center; }
-}
+.low-sky > header { display: grid; justify-items: center; text-align: center; }
 
 /* The legend and the counts have a strip under the picture, where they can't hide the deck. Its row
    has room for two lines, so that a count that grows doesn't move the picture. */

@@ -1,7 +1,7 @@
 import icons { Icon }
 import widgets/toasts
 import widgets/tooltips
-import ./camera { least_height }
+import ./camera { has_low_sky, least_height }
 import ./cargo { Cargo }
 import ./chimes { Chimes, WebChimes }
 import ./controls { Controls }
@@ -37,6 +37,7 @@ view Page() {
       <div
         class="picture"
         class.close-up={play.is_close_up}
+        class.low-sky={has_low_sky(play.window_size)}
         style.min-height="{least_height(play.window_size).ceil()}px"
       >
         <header>

@@ -37,6 +37,9 @@ pub fn least_height(window_size: (Int, Int)) -> F64 {
   min(max(usual, height - below), height - kept_in_sight)
 }
 
+// Whether the whole bridge's left tower can reach up to where the title usually is.
+pub fn has_low_sky(window_size: (Int, Int)) -> Bool { window_size.1 < window_size.0 * 3 / 10 + 368 }
+
 // Where the camera is heading.
 pub fn framing(world: World, subject: Who?, window_size: (Int, Int)) -> Camera {
   who = subject else return whole_bridge.lowered_to(world.deck, 0, span - 1, window_size)
