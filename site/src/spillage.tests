@@ -211,7 +211,7 @@ test "however a piece leans, all of its disc and 22 pixels round it are its own,
   wait(2s)
   point_round_each_piece(tab)
 
-  // From this far off, the discs cover several boards and each other.
+  // From this far off, the discs cover several boards.
   tab.resize(390, 800)
   wait(200ms)
   point_round_each_piece(tab)
@@ -283,4 +283,28 @@ test "a click on a piece that has just been lost or rescued lifts no plank" {
   counts = tab.texts(css(".pieces, .carries"))
   click_pixel(tab, middle_of(tab.bounding_box(css(".{state}.coat-norbu .disc"))))
   expect tab.count(css(".plank.out")) == 0 and tab.texts(css(".pieces, .carries")) == counts
+}
+
+test "where two discs overlap, the nearer middle wins" {
+  set_time_limit(120s)
+  tab = spill_salt()
+  for _ in 0..2 {
+    wait(2500ms)
+    tab.click("Bounce")
+  }
+
+  wait(2s)
+  tab.click("Pause")
+  tab.resize(320, 800)
+  wait(1s)
+  planks = List.filled_by(64, plank => plank).filter(plank => tab.count(css("#piece-{plank}")) == 1)
+  middles = planks.map(plank => middle_of(tab.bounding_box(css("#piece-{plank} .disc"))))
+  first = List
+      .filled_by(planks.size - 1, i => i)
+      .first_where(i => middles[i].distance(middles[i + 1]) < 20.0)
+    else panic("no discs overlap")
+  for (part, nearer) in [(0.4, first), (0.6, first + 1)] {
+    point_to_pixel(tab, middles[first].toward(middles[first + 1], part))
+    expect position(tab, ".marker") == plank_point(tab, planks[nearer])
+  }
 }
