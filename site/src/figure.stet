@@ -50,8 +50,9 @@ pub fn extremities(who: Who, pose: Pose) -> List<Point> {
     placed(placed(point, Point(20.0, 2.0), -12.0), Point(48.0, -26.0), pose.nod)
   })
 
-  tail = [Point(-12.0, 6.0), Point(-18.0, 30.0), Point(-15.0, 44.0)]
-    .map(point => placed(point, Point(-54.0, -30.0), tail_angle(pose)))
+  tail = [Point(-12.0, 6.0), Point(-18.0, 30.0), Point(-15.0, 44.0)].map(
+    point => placed(point, Point(-54.0, -30.0), tail_angle(pose))
+  )
   (head + tail).map(point => placed(point.times(pose.scale), pose.center, pose.pitch))
     + pose.limbs.map(limb => limb.hoof.minus(Point(6.0 * pose.scale, 0.0)))
 }
