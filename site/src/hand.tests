@@ -1,5 +1,8 @@
 import test_tabs { BrowserTab, css, wait }
-import ./reading { click_at, numbers, open_page, pick, plank_point, point_to, position }
+import ./geometry { Point }
+import ./reading {
+  click_at, middle_of, numbers, open_page, pick, plank_point, point_to, point_to_pixel, position,
+}
 
 with test_tabs
 
@@ -181,4 +184,31 @@ test "the pointer and the keys don't take a tug from each other" {
   point_to(tab, Point(830.0, 120.0))
   tab.press("up")
   expect numbers(tab, ".tug-rope path", "d")[0] == 830.0
+}
+
+test "a right click does nothing, a slip of 4 pixels is a tap, and 8 is a tug, which ends a pause as a slider does" {
+  tab = open_page()
+  tab.click("Pause")
+  point_to(tab, plank_point(tab, 41))
+  tab.right_click(css("#stage"))
+  expect tab.texts(css(".marker")) == ["Lift out"] and tab.count(css(".plank.out")) == 0
+
+  pixel = middle_of(tab.bounding_box(css("#plank-41")))
+  point_to_pixel(tab, pixel)
+  tab.pointer_down()
+  point_to_pixel(tab, pixel.plus(Point(0.0, 4.0)))
+  tab.pointer_up()
+  expect tab.attribute(css(".plank.out"), "id") == "plank-41" and tab.is_visible("Resume")
+
+  point_to_pixel(tab, pixel)
+  tab.pointer_down()
+  point_to_pixel(tab, pixel.plus(Point(0.0, 8.0)))
+  expect tab.count(css(".tug-rope")) == 1 and tab.is_visible("Pause")
+  tab.pointer_up()
+  expect tab.attribute(css(".plank.out"), "id") == "plank-41"
+
+  tab.click("Pause")
+  expect tab.is_visible("Resume")
+  tab.type("Left cable", "20")
+  expect tab.is_visible("Pause")
 }

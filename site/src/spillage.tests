@@ -308,3 +308,45 @@ test "where two discs overlap, the nearer middle wins" {
     expect position(tab, ".marker") == plank_point(tab, planks[nearer])
   }
 }
+
+test "a press on a piece in the air rescues it on release, though it has landed by then" {
+  set_time_limit(120s)
+  tab = open_page()
+  wait(11s)
+  tab.click("Bounce")
+  expect becomes_true(1s, () => tab.count(css(".flying.coat-norbu")) == 1)
+  wait(300ms)
+  point_to_pixel(tab, middle_of(tab.bounding_box(css(".flying.coat-norbu .disc"))))
+  tab.pointer_down()
+  wait(1s)
+  expect tab.count(css(".lying.coat-norbu")) == 1
+  expect tab.texts(css("#about-norbu .carries")) == ["Carries 2 salt bags"]
+  tab.pointer_up()
+  expect tab.texts(css("#about-norbu .carries")) == ["Carries 3 salt bags"]
+  expect tab.count(css(".plank.out, .lying.coat-norbu")) == 0
+}
+
+test "a brick that Mend rescues after Pema has crossed flies to the far bank, and is delivered" {
+  set_time_limit(120s)
+  tab = open_page()
+  tab.click("Follow Pema")
+  wait(2s)
+  tab.click("Bounce")
+  expect becomes_true(20s, () => tab.texts(css(".tally")) == ["1 safe crossing"])
+  expect tab.count(css(".lying.coat-pema")) == 1
+  expect tab.texts(css(".pieces")) == ["2 delivered, 0 lost"]
+  tab.click("Mend")
+  expect tab.texts(css(".pieces")) == ["3 delivered, 0 lost"]
+  expect tab.texts(css("#about-pema .carries")) == ["Carries 0 tea bricks"]
+
+  // It comes down on the boardwalk, and not on her back.
+  expect position(tab, ".rescued.coat-pema").x < 1280.0
+  tab.set_frame_rate(60)
+  var last_seen = Point(0.0, 0.0)
+  while tab.count(css(".rescued.coat-pema")) == 1 {
+    last_seen = position(tab, ".rescued.coat-pema")
+    wait(10ms)
+  }
+
+  expect last_seen.distance(Point(1380.0, -10.0)) < 15.0
+}
