@@ -1,8 +1,56 @@
 // Draws a yak. In its own frame it faces right, with its hips at (-40, 0) and shoulders at (40, 0).
-import ./geometry { Point }
+import ./geometry { Placement, Point }
 import ./herd { Mood, Who }
 import ./loads { HangingLoad, TopLoad }
-import ./pose { Limb, Pose }
+import ./pose { Limb, Pose, seat }
+
+// A part that can stick out. `tips` has the points of its path that can be the furthest forward or
+// back of the whole yak, so change the two together.
+type Shape { path: Text, tips: List<Point> }
+
+const tail = Shape {
+  path: "M3-3Q-12-2-15 16Q-21 30-15 44L-11 38-7 48-3 38 1 42Q4 26-3 14Z",
+  tips: [Point(-12.0, 6.0), Point(-18.0, 30.0), Point(-15.0, 44.0)],
+}
+
+const hoof = Shape { path: "M-6 1L-5.5-6H4.5L7.5 1Z", tips: [Point(-6.0, 0.0)] }
+
+// These are on the front side of the head, and the other side is their mirror image.
+const ear = Shape { path: "M13-10Q26-12 31-2Q20 2 13-3Z", tips: [Point(31.0, -2.0)] }
+const tassel = Shape { path: "M27-2L24 9H31Z", tips: [Point(31.0, 9.0)] }
+const calf_horn = Shape { path: "M8-19Q14-21 15-28Q20-19 13-13Z", tips: [] }
+
+const grown_horn = Shape {
+  path: "M9-20Q29-20 24-44Q42-16 13-11Z",
+  tips: [Point(31.0, -26.0), Point(24.0, -44.0)],
+}
+
+fn horn(is_calf: Bool) -> read Shape {
+  if is_calf { calf_horn } else { grown_horn }
+}
+
+fn head_size(is_calf: Bool) -> F64 {
+  if is_calf { 1.2 } else { 1.0 }
+}
+
+// `Figure` and `extremities` both place the parts by these.
+const head_on_neck = Placement { origin: Point(20.0, 2.0), degrees: -12.0 }
+
+fn neck_on_trunk(pose: Pose) -> Placement {
+  Placement { origin: Point(48.0, -26.0), degrees: pose.nod }
+}
+
+fn tail_on_trunk(pose: Pose) -> Placement {
+  Placement { origin: Point(-54.0, -30.0), degrees: pose.sway * 0.7 + 8.0 }
+}
+
+fn top_load_on_trunk(pose: Pose) -> Placement {
+  Placement { origin: seat.minus(Point(0.0, pose.hop)), degrees: pose.sway * -0.3 }
+}
+
+fn hanging_load_on_trunk(pose: Pose) -> Placement {
+  Placement { origin: seat.plus(Point(0.0, 4.0)), degrees: pose.sway }
+}
 
 pub view Figure(who: Who, mood: Mood, pose: Pose, carried: Int) {
   <g id={who.name} class="yak coat-{who.name} {mood.name}">
@@ -12,21 +60,16 @@ pub view Figure(who: Who, mood: Mood, pose: Pose, carried: Int) {
     for limb in pose.limbs {
       if limb.leg.is_near { <JointedLeg limb={limb} scale={pose.scale}/> }
     }
-    <g
-      class="trunk"
-      transform="translate({pose.center.svg()}) rotate({pose.pitch.to_fixed(1)}) scale({pose.scale})"
-    >
-      <g transform="translate(-54 -30) rotate({tail_angle(pose).to_fixed(1)})">
-        <path class="mane" d="M3-3Q-12-2-15 16Q-21 30-15 44L-11 38-7 48-3 38 1 42Q4 26-3 14Z"/>
-      </g>
+    <g class="trunk" transform={pose.trunk().svg()}>
+      <g transform={tail_on_trunk(pose).svg()}><path class="mane" d={tail.path}/></g>
       <Coat/>
-      <g transform="translate(-12 {(-46.0 - pose.hop).to_fixed(1)}) rotate({(pose.sway * -0.3).to_fixed(1)})">
+      <g transform={top_load_on_trunk(pose).svg()}>
         <TopLoad who={who} count={carried} is_flustered={mood is :bracing | :kneeling}/>
       </g>
-      <g class="load" transform="translate(-12 -42) rotate({pose.sway.to_fixed(1)})">
+      <g class="load" transform={hanging_load_on_trunk(pose).svg()}>
         <HangingLoad who={who} count={carried}/>
       </g>
-      <g transform="translate(48 -26) rotate({pose.nod.to_fixed(1)})">
+      <g transform={neck_on_trunk(pose).svg()}>
         <g transform="translate(9 24) rotate({(pose.sway * 1.3 - pose.nod).to_fixed(0)})">
           <Bell/>
         </g>
@@ -36,30 +79,18 @@ pub view Figure(who: Who, mood: Mood, pose: Pose, carried: Int) {
   </g>
 }
 
-fn tail_angle(pose: Pose) -> F64 { pose.sway * 0.7 + 8.0 }
-
-// The points of a `Figure` that can be furthest forward or back: its ear, horn, tail and hooves.
+// The points of a `Figure` that can be furthest forward or back, which are its shapes' tips. Those
+// on the head are taken to the nearest unit, once it has its size.
 pub fn extremities(who: Who, pose: Pose) -> List<Point> {
-  ear_and_horn: List<Point> = if who == :momo {
-    [Point(37.0, -2.0), Point(37.0, 11.0)]
-  } else {
-    [Point(31.0, -2.0), Point(31.0, 9.0), Point(31.0, -26.0), Point(24.0, -44.0)]
-  }
-
-  head = ear_and_horn.map(point => {
-    placed(placed(point, Point(20.0, 2.0), -12.0), Point(48.0, -26.0), pose.nod)
+  is_calf = who == :momo
+  (trunk, neck, rump) = (pose.trunk(), neck_on_trunk(pose), tail_on_trunk(pose))
+  on_head = (ear.tips + tassel.tips + horn(is_calf).tips).map(tip => {
+    neck.place(head_on_neck.place(tip.times(head_size(is_calf)).rounded()))
   })
 
-  tail = [Point(-12.0, 6.0), Point(-18.0, 30.0), Point(-15.0, 44.0)].map(
-    point => placed(point, Point(-54.0, -30.0), tail_angle(pose))
-  )
-  (head + tail).map(point => placed(point.times(pose.scale), pose.center, pose.pitch))
-    + pose.limbs.map(limb => limb.hoof.minus(Point(6.0 * pose.scale, 0.0)))
-}
-
-// Where "translate(origin) rotate(degrees)" puts a point.
-fn placed(point: Point, origin: Point, degrees: F64) -> Point {
-  origin.plus(point.turned(degrees.to_radians()))
+  on_tail = tail.tips.map(tip => rump.place(tip))
+  (on_head + on_tail).map(tip => trunk.place(tip))
+    + pose.limbs.flat_map(limb => hoof.tips.map(tip => limb.hoof.plus(tip.times(pose.scale))))
 }
 
 view JointedLeg(limb: Limb, scale: F64) {
@@ -71,7 +102,7 @@ view JointedLeg(limb: Limb, scale: F64) {
     <path
       class="hoof"
       transform="translate({limb.hoof.svg()}) scale({scale})"
-      d="M-6 1L-5.5-6H4.5L7.5 1Z"
+      d={hoof.path}
     />
   </g>
 }
@@ -100,16 +131,12 @@ view Bell() {
 }
 
 pub view Head(mood: Mood, is_calf: Bool) {
-  <g transform="translate(20 2) rotate(-12) scale({if is_calf { 1.2 } else { 1.0 }})">
+  <g transform="{head_on_neck.svg()} scale({head_size(is_calf)})">
     for side in [-1, 1] {
       <g transform="scale({side} 1)">
-        if is_calf {
-          <path class="horn" d="M8-19Q14-21 15-28Q20-19 13-13Z"/>
-        } else {
-          <path class="horn" d="M9-20Q29-20 24-44Q42-16 13-11Z"/>
-        }
-        <path class="mane" d="M13-10Q26-12 31-2Q20 2 13-3Z"/>
-        <path class="blanket" d="M27-2L24 9H31Z"/>
+        <path class="horn" d={horn(is_calf).path}/>
+        <path class="mane" d={ear.path}/>
+        <path class="blanket" d={tassel.path}/>
       </g>
     }
     <path class="face" d="M-17-8Q-17-21 0-21T17-8L15 16H-11Z"/>

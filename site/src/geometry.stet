@@ -22,8 +22,25 @@ pub fn Point.turned(self, radians: F64) -> Point {
   Point(@x * cosine - @y * sine, @x * sine + @y * cosine)
 }
 
+pub fn Point.rounded(self) -> Point { Point(@x.round(), @y.round()) }
+
 // The point as it's written in a path or a transform.
 pub fn Point.svg(self) -> Text { "{@x.to_fixed(1)} {@y.to_fixed(1)}" }
+
+// Where a part sits in whatever holds it. It's scaled, turned clockwise, and then moved to
+// `origin`.
+pub data Placement { origin: Point, degrees: F64, scale: F64 = 1.0 }
+
+// The transform that draws the part there.
+pub fn Placement.svg(self) -> Text {
+  unscaled = "translate({@origin.svg()}) rotate({@degrees.to_fixed(1)})"
+  if @scale == 1.0 { unscaled } else { "{unscaled} scale({@scale})" }
+}
+
+// Where that transform puts a point of the part.
+pub fn Placement.place(self, point: Point) -> Point {
+  @origin.plus(point.times(@scale).turned(@degrees.to_radians()))
+}
 
 pub fn mix(from: F64, to: F64, part: F64) -> F64 { from + (to - from) * part }
 
@@ -33,6 +50,12 @@ pub fn approach(value: F64, goal: F64, rate: F64, seconds: F64) -> F64 {
 }
 
 expect Point(2.0, 0.0).turned(90.0.to_radians()).svg() == "0.0 2.0"
+
+test "a placement scales, then turns, then moves, as its transform does" {
+  placement = Placement { origin: Point(10.0, 20.0), degrees: 90.0, scale: 1.5 }
+  expect placement.svg() == "translate(10.0 20.0) rotate(90.0) scale(1.5)"
+  expect placement.place(Point(2.0, 0.0)).svg() == "10.0 23.0"
+}
 
 expect approach(approach(0.0, 9.0, 2.0, 0.5), 9.0, 2.0, 0.5)
   .is_near(approach(0.0, 9.0, 2.0, 1.0), 1e-9)

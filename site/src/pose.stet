@@ -1,7 +1,7 @@
 // Works out where each joint of a yak is drawn.
 import ./body { Body, footprint, ground_under }
 import ./deck { Deck }
-import ./geometry { Point }
+import ./geometry { Placement, Point }
 import ./stance { Leg, Stance }
 import ./yak { Yak }
 
@@ -20,6 +20,9 @@ const hip_slide = 0.38
 
 // The deck is seen from a little above, so the near hooves are drawn this far from its middle.
 const near_side = Point(-1.5, 4.0)
+
+// The top of the saddle, in the trunk's frame. The load is drawn there, and its pieces fly from it.
+pub const seat = Point(-12.0, -46.0)
 
 pub data Limb { key leg: Leg, hip: Point, knee: Point, hoof: Point, is_down: Bool }
 
@@ -65,9 +68,9 @@ pub fn Pose.new(body: Body, yak: Yak, stance: Stance, deck: Deck) -> Pose {
   pose
 }
 
-pub fn Pose.saddle(self) -> Point {
-  @center.plus(Point(-12.0, -46.0).times(@scale).turned(@pitch.to_radians()))
-}
+pub fn Pose.trunk(self) -> Placement { Placement { origin: @center, degrees: @pitch, scale: @scale } }
+
+pub fn Pose.saddle(self) -> Point { @trunk().place(seat) }
 
 fn Pose.limb(self, leg: Leg, hoof: Point, is_down: Bool, deck: Deck) -> Limb {
   pitch = @pitch.to_radians()
