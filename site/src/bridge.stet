@@ -1,7 +1,7 @@
 // Draws the bridge and the banks that it's tied to.
+import ./board
 import ./crossing { span }
-import ./deck { Cable, Deck, plank_at, plank_x }
-import ./geometry { Point }
+import ./deck { Cable, Deck, plank_x }
 import ./rigging { Flag, bridge_length }
 import ./scenery { Bank }
 import ./world { World }
@@ -22,40 +22,17 @@ pub view Bridge(world: World) {
       id="plank-{plank}"
       class="plank grain-{plank * plank % 7 % 3}"
       class.out={not world.crossing.has_plank(plank)}
-      transform={placement(world.deck, plank)}
+      transform={board.placement(world.deck, plank)}
     >
       <Board/>
     </g>
   }
 }
 
-pub fn placement(deck: Deck, plank: Int) -> Text {
-  "translate({deck.point(plank).svg()}) rotate({deck.slope(plank).atan().to_degrees().to_fixed(0)})"
-}
-
-// The plank whose board is drawn at a point, or would be if it were in.
-pub fn board_at(deck: Deck, point: Point) -> Int? {
-  column = plank_at(point.x)
-  boards = [column - 1, column, column + 1].filter(plank => {
-    tilt = if 0 <= plank < span { deck.slope(plank).atan() } else { 0.0 }
-    is_on_board(point.minus(deck.point(plank)).turned(-tilt))
-  })
-
-  // The bridge's boards are drawn from left to right, over the boardwalks'.
-  boards.last_where(plank => 0 <= plank < span) else boards.first()
-}
-
-// This is the outline of `Board`, which is a box with two of its corners cut off.
-fn is_on_board(point: Point) -> Bool {
-  left = max(-11.5, -5.5 - (point.y + 8.0) * 6.0 / 16.0)
-  right = min(11.5, 11.5 - (point.y + 3.0) * 6.0 / 17.0)
-  -8.0 <= point.y <= 14.0 and left <= point.x <= right
-}
-
 view Board() {
   <g class="board">
-    <path class="top" d="M-5.5-8H11.5L5.5 8H-11.5Z"/>
-    <path class="edge" d="M-11.5 8H5.5L11.5-8V-3L5.5 14H-11.5Z"/>
+    <path class="top" d={board.top}/>
+    <path class="edge" d={board.edge}/>
   </g>
 }
 

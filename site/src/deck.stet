@@ -82,7 +82,12 @@ pub fn Deck.y_at(self, x: F64) -> F64 {
   mix(@y(before), @y(before + 1), (x - plank_x(before)) / plank_width)
 }
 
-pub fn Deck.slope(self, plank: Int) -> F64 { (@y(plank + 1) - @y(plank - 1)) / (2.0 * plank_width) }
+fn Deck.slope(self, plank: Int) -> F64 { (@y(plank + 1) - @y(plank - 1)) / (2.0 * plank_width) }
+
+// How far a plank is turned clockwise, in radians. The boardwalks lie level.
+pub fn Deck.tilt(self, plank: Int) -> F64 {
+  if 0 <= plank < span { @slope(plank).atan() } else { 0.0 }
+}
 
 // The lower of the two planks beside this one, unless they're level.
 pub fn Deck.downhill_from(self, plank: Int) -> Int? {

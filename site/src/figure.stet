@@ -99,11 +99,7 @@ view JointedLeg(limb: Limb, scale: F64) {
   <g class="leg {limb.leg.name}" class.far={not limb.leg.is_near} class.down={limb.is_down}>
     <path class="shin" stroke-width={9.0 * scale} d="M{limb.knee.svg()}L{@ankle.svg()}"/>
     <path class="thigh" stroke-width={15.0 * scale} d="M{limb.hip.svg()}L{limb.knee.svg()}"/>
-    <path
-      class="hoof"
-      transform="translate({limb.hoof.svg()}) scale({scale})"
-      d={hoof.path}
-    />
+    <path class="hoof" transform="translate({limb.hoof.svg()}) scale({scale})" d={hoof.path}/>
   </g>
 }
 

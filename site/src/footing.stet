@@ -1,5 +1,5 @@
 // An overlay that shows the bridge as the yaks judge it.
-import ./bridge
+import ./board
 import ./crossing { span }
 import ./world { World }
 import ./yak { Yak }
@@ -17,8 +17,8 @@ pub view Overlay(world: World) {
     <path
       id="tint-{plank}"
       class="tint"
-      transform={bridge.placement(world.deck, plank)}
-      d="M-5.5-8H11.5V-3L5.5 14H-11.5V8Z"
+      transform={board.placement(world.deck, plank)}
+      d={board.outline}
       fill="hsl({hue(world.shake.at(plank))} 68% 50%)"
     />
   }

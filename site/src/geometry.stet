@@ -27,6 +27,8 @@ pub fn Point.rounded(self) -> Point { Point(@x.round(), @y.round()) }
 // The point as it's written in a path or a transform.
 pub fn Point.svg(self) -> Text { "{@x.to_fixed(1)} {@y.to_fixed(1)}" }
 
+pub fn line_through(points: [Point]) -> Text { "M" + points.map(point => point.svg()).join("L") }
+
 // Where a part sits in whatever holds it. It's scaled, turned clockwise, and then moved to
 // `origin`.
 pub data Placement { origin: Point, degrees: F64, scale: F64 = 1.0 }

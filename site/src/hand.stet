@@ -1,5 +1,5 @@
 // What the pointer or the arrow keys are doing to the bridge. Only one of them tugs at a time.
-import ./bridge { board_at }
+import ./board { board_at }
 import ./crossing { span }
 import ./deck { plank_at, plank_x }
 import ./geometry { Point }

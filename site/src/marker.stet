@@ -1,5 +1,6 @@
 // The marker that picks out one plank, for the pointer or the keyboard, and pressing that plank.
 import widgets/toasts
+import ./board
 import ./crossing { span }
 import ./deck { plank_at }
 import ./hand
@@ -64,7 +65,7 @@ pub view Marker() {
   plank = @marked else return
 
   <g class="marker" transform="translate({play.world.deck.point(plank).svg()})">
-    <path class="outline" d="M-6.5-10H13.5V-3L7 16H-13.5V8Z"/>
+    <path class="outline" d={board.halo}/>
     <path d="M0 23l7 8h-14z"/>
     <rect x={-12 - 4 * @offer.size} y="30" width={24 + 8 * @offer.size} height="26" rx="13"/>
     <text y="48">{@offer}</text>

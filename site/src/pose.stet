@@ -68,7 +68,9 @@ pub fn Pose.new(body: Body, yak: Yak, stance: Stance, deck: Deck) -> Pose {
   pose
 }
 
-pub fn Pose.trunk(self) -> Placement { Placement { origin: @center, degrees: @pitch, scale: @scale } }
+pub fn Pose.trunk(self) -> Placement {
+  Placement { origin: @center, degrees: @pitch, scale: @scale }
+}
 
 pub fn Pose.saddle(self) -> Point { @trunk().place(seat) }
 

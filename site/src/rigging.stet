@@ -1,7 +1,7 @@
 // The paths of the ropes and flags, which all follow the deck.
 import ./crossing { span }
 import ./deck { Cable, Deck, plank_width }
-import ./geometry { Point, mix }
+import ./geometry { Point, line_through, mix }
 
 pub const bridge_length = F64(span) * plank_width
 
@@ -10,8 +10,6 @@ const lowest_cable = 50.0
 
 // The hangers are tied to the far edge of the deck, so that they don't hide the yaks' legs.
 const far_edge = Point(0.0, -7.0)
-
-fn line_through(points: [Point]) -> Text { "M" + points.map(point => point.svg()).join("L") }
 
 // The towers stand at the planks -1 and `span`.
 fn cable_above(deck: Deck, plank: Int) -> Point {

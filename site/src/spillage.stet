@@ -121,7 +121,7 @@ fn lying_disc(lying: Lying, plank: Int, deck: Deck) -> Disc {
   Disc {
     piece: lying.piece,
     foot: arc(deck.point(lying.came_from), deck.point(plank), 14.0, part),
-    tilt: deck.slope(plank).atan().to_degrees() + rocking,
+    tilt: deck.tilt(plank).to_degrees() + rocking,
     is_teetering: teetered >= 0.0,
   }
 }
