@@ -118,10 +118,32 @@ pub fn Cargo.spill(edit self, who: Who, from: Point, plank: Int, now: F64) {
   @spills += 1
 }
 
+// Which of `flights` a piece is on.
+pub fn Cargo.flight_of(self, piece: Piece) -> Int? {
+  @flights.find_where(flight => flight.piece == piece)
+}
+
 // Whether its yak is still on the trip that it was spilled on.
 pub fn Cargo.is_awaited(self, piece: Piece) -> Bool {
   load = @load(piece.owner)
   piece.trip == load.trips and not load.has_crossed
+}
+
+// The rescued piece, if there is one, goes to its own yak, unless that has crossed since. No other
+// account changes.
+spec fn credits_only(rescued: Piece?, earlier: Cargo, later: Cargo) -> Bool {
+  every who: Who {
+    before = earlier.load(who)
+    after = later.load(who)
+    if rescued is some(piece) and piece.owner == who {
+      has_crossed_since = before.has_crossed or before.trips != piece.trip
+      after.carried == before.carried + Int(not has_crossed_since)
+        and after.delivered == before.delivered + Int(has_crossed_since)
+        and after.lost == before.lost
+    } else {
+      identical(after, before)
+    }
+  }
 }
 
 pub fn Cargo.rescue(edit self, edit crossing: Crossing, plank: Int) {
@@ -132,19 +154,7 @@ pub fn Cargo.rescue(edit self, edit crossing: Crossing, plank: Int) {
     crossing.pieces.has(other) == (other != plank and old crossing.pieces.has(other))
   }
 
-  // It goes to its own yak, unless that has crossed since. No other account changes.
-  claim every who: Who {
-    before = old @load(who)
-    after = @load(who)
-    if (old crossing).pieces.get(plank) is some(lying) and lying.piece.owner == who {
-      has_crossed_since = before.has_crossed or before.trips != lying.piece.trip
-      after.carried == before.carried + Int(not has_crossed_since)
-        and after.delivered == before.delivered + Int(has_crossed_since)
-        and after.lost == before.lost
-    } else {
-      identical(after, before)
-    }
-  }
+  claim credits_only((old crossing).pieces.get(plank)?.piece, old self, self)
 
   if not crossing.pieces.has(plank) { return }
   @take_back(crossing.pick_up(plank).piece)
@@ -156,21 +166,7 @@ pub fn Cargo.rescue_in_air(edit self, crossing: Crossing, index: Int) {
   proved require @agrees_with(crossing.pieces)
 
   claim @agrees_with(crossing.pieces) and @flights.size == old @flights.size - 1
-
-  // It goes to its own yak, unless that has crossed since. No other account changes.
-  spec piece = old @flights[index].piece
-  claim every who: Who {
-    before = old @load(who)
-    after = @load(who)
-    if piece.owner == who {
-      has_crossed_since = before.has_crossed or before.trips != piece.trip
-      after.carried == before.carried + Int(not has_crossed_since)
-        and after.delivered == before.delivered + Int(has_crossed_since)
-        and after.lost == before.lost
-    } else {
-      identical(after, before)
-    }
-  }
+  claim credits_only(old @flights[index].piece, old self, self)
 
   @take_back(@flights.remove(index).piece)
 }

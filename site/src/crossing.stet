@@ -1,6 +1,6 @@
 // The rules of the bridge: which planks are in, and which hooves and pieces are on them. Nothing
 // else can move a hoof or a plank.
-import ./piece { Lying }
+import ./piece { Lying, Piece }
 import ./rules { is_clear_of, is_free, is_in_reach, is_resting_place }
 import ./stance { Leg, Reach, Stance }
 import ./steadiness { Shake }
@@ -82,6 +82,14 @@ pub fn Crossing.has_footing(self, plank: Int) -> Bool {
 
 pub fn Crossing.planks_out(self) -> Int { @gaps.size }
 
+// Which yak has a hoof down on a plank.
+pub fn Crossing.yak_on(self, plank: Int) -> Int? { @yaks.find_where(yak => yak.stands_on(plank)) }
+
+// Which plank a piece is lying on.
+pub fn Crossing.plank_under(self, piece: Piece) -> Int? {
+  @pieces.keys().first_where(plank => @pieces[plank].piece == piece)
+}
+
 pub fn Crossing.lift_out(edit self, plank: Int) {
   spec is_trodden = any yak in old @yaks { yak.stands_on(plank) }
   claim succeeds
@@ -95,7 +103,7 @@ pub fn Crossing.lift_out(edit self, plank: Int) {
 
   if not (0 <= plank < span) { fail Refusal.nailed_down }
   if @gaps.has(plank) { fail Refusal.already_out }
-  if @yaks.find_where(yak => yak.stands_on(plank)) is some(yak) { fail Refusal.under_hoof(yak) }
+  if @yak_on(plank) is some(yak) { fail Refusal.under_hoof(yak) }
   if @pieces.has(plank) { fail Refusal.under_piece }
   @gaps.add(plank)
 }

@@ -1,5 +1,3 @@
-import ./piece { Piece }
-
 const onward = Intent { heading: :forward, stride: 2, tolerance: 5 }
 
 // Its hind hooves are on plank -5, and its fore hooves on -1.

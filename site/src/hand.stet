@@ -1,34 +1,17 @@
 // What the pointer or the arrow keys are doing to the bridge. Only one of them tugs at a time.
-import ./board { board_at }
 import ./crossing { span }
 import ./deck { plank_at, plank_x }
 import ./geometry { Point }
-import ./marker
-import ./piece { Piece }
 import ./play
-import ./spillage { is_on_gone_piece, piece_near, piece_under }
+import ./target { Target, target_at }
 
 // A press becomes a tug once it has moved this many pixels.
 const drag_threshold = 6.0
-
-// A plank is a small and moving target, so this much above or below it counts too.
-const plank_margin = 36.0
 
 // A held key pulls this far in a second, so a tap is a gentle jiggle. It stops beyond what the
 // ropes give.
 const pull_speed = 150.0
 const longest_key_pull = 180.0
-
-// A press on a piece follows it if it lands or hops, and doesn't lift a plank if it has rolled off.
-type Target = plank(Int) | piece(Piece)
-
-fn plank_of(target: Target) -> Int? {
-  pieces = play.world.crossing.pieces
-  match target {
-    :plank(plank) => plank
-    :piece(piece) => pieces.keys().first_where(plank => pieces[plank].piece == piece)
-  }
-}
 
 // `offset` is how far the deck was below the pointer, so that it doesn't jump when it's grabbed.
 type Press { pointer: Int, pixel: Point, offset: F64, target: Target? }
@@ -38,6 +21,9 @@ type Pull { key: Text, direction: F64, from: F64, length: F64 = 0.0 }
 
 var press: Press? = none
 var pull: Pull? = none
+
+// The plank that the keys have picked.
+var picked: Int? = none
 
 // The latest move of a pointer that's resting on the picture.
 var hover: PointerEvent? = none
@@ -49,8 +35,8 @@ var drag: PointerEvent? = none
 // stored.
 pub live tug = @drag.map(event => scene_point(event)) else pulled_point()
 
-// The plank of the bridge that a click would press.
-pub live pointed = plank_to_click()
+// The plank that has the marker. If a close-up moves on, its edge pushes the keys' pick along.
+pub live marked = if @picked is some(plank) { some(in_picture(plank)) } else { plank_to_click() }
 
 fn scene_point(event: PointerEvent) -> Point {
   play.camera.point_at(Point(event.x, event.y), Point(event.width, event.height))
@@ -58,32 +44,26 @@ fn scene_point(event: PointerEvent) -> Point {
 
 fn pulled_point() -> Point? {
   held = try @pull
-  Point(plank_x(try marker.marked), held.from + held.direction * held.length)
+  Point(plank_x(try @marked), held.from + held.direction * held.length)
 }
 
-// What's drawn at the point comes before what's only near it, and a piece comes before a plank.
-fn target_at(point: Point) -> Target? {
-  if piece_under(play.world, point) is some(piece) { return :piece(piece) }
-  if is_on_gone_piece(play.world, play.homecomings, point) { return none }
-  if board_at(play.world.deck, point) is some(plank) { return target_on(plank) }
-  if piece_near(play.world, point) is some(piece) { return :piece(piece) }
-  depth = point.y - play.world.deck.y_at(point.x)
-  if depth.abs() <= plank_margin { target_on(plank_at(point.x)) } else { none }
+fn target_under(event: PointerEvent) -> Target? {
+  target_at(play.world, play.homecomings, scene_point(event))
 }
 
-fn target_on(plank: Int) -> Target {
-  if play.world.crossing.pieces.get(plank) is some(lying) {
-    :piece(lying.piece)
-  } else {
-    :plank(plank)
+// The plank of the bridge that a click would press, or that has the piece that it would.
+fn plank_to_click() -> Int? {
+  event = try @hover
+  target = try if @press is some(held) { held.target } else { target_under(event) }
+  match target {
+    :plank(plank) => if 0 <= plank < span { plank } else { none }
+    :piece(piece) => play.world.crossing.plank_under(piece)
   }
 }
 
-fn plank_to_click() -> Int? {
-  event = try @hover
-  target = try if @press is some(held) { held.target } else { target_at(scene_point(event)) }
-  plank = try plank_of(target)
-  if 0 <= plank < span { plank } else { none }
+fn in_picture(plank: Int) -> Int {
+  (left, right) = play.camera.edges()
+  plank.clamp(plank_at(left) + 1, plank_at(right) - 1).clamp(0, span - 1)
 }
 
 pub fn go_down(event: PointerEvent) {
@@ -94,7 +74,7 @@ pub fn go_down(event: PointerEvent) {
     pointer: event.id,
     pixel: Point(event.x, event.y),
     offset,
-    target: target_at(point),
+    target: target_under(event),
   }
 }
 
@@ -102,14 +82,14 @@ pub fn move(event: PointerEvent) {
   if @pull is not none { return }
   held = @press else {
     @hover = event
-    marker.forget_pick()
+    @picked = none
     return
   }
 
   if held.pointer != event.id { return }
   if @drag is none and held.pixel.distance(Point(event.x, event.y)) < drag_threshold { return }
   @hover = none
-  marker.forget_pick()
+  @picked = none
   @drag = event
   grip_deck()
 }
@@ -129,16 +109,25 @@ task keep_grip_with_hand {
 
 pub fn leave() { @hover = none }
 
+// The marker first appears in the middle of the picture.
+fn move_marker(planks: Int) {
+  @picked = in_picture(@marked.map(plank => plank + planks) else plank_at(play.camera.center.x))
+}
+
+pub fn press_marked() {
+  if @marked is some(plank) { play.press(:plank(plank)) } else { move_marker(0) }
+}
+
 // The arrow keys take the marker over until the pointer moves again.
 pub fn nudge_marker(planks: Int) {
-  marker.move_by(planks)
+  move_marker(planks)
   @hover = none
 }
 
 pub fn start_pull(key: Str, direction: F64) {
   if @press is not none or @pull is not none { return }
   nudge_marker(0)
-  plank = marker.marked else panic("a nudge marks a plank")
+  plank = @marked else panic("a nudge marks a plank")
   @pull = Pull { key, direction, from: play.world.deck.y(plank) }
   grip_deck()
 }
@@ -161,22 +150,14 @@ pub fn end_pull(key: Str) {
 // A key that's let go after the focus has left is never reported to the picture.
 pub fn lose_focus() {
   if @pull is not none { release() }
-  marker.forget_pick()
+  @picked = none
 }
 
 pub fn come_up(event: PointerEvent) {
   held = @press else return
   if held.pointer != event.id { return }
-  if @drag is none and held.target is some(target) { tap(target) }
+  if @drag is none and held.target is some(target) { play.press(target) }
   release()
-}
-
-fn tap(target: Target) {
-  if plank_of(target) is some(plank) {
-    marker.press(plank)
-  } else if target is :piece(piece) {
-    play.rescue_in_air(piece)
-  }
 }
 
 pub fn cancel(event: PointerEvent) {

@@ -1,68 +1,23 @@
-// The marker that picks out one plank, for the pointer or the keyboard, and pressing that plank.
-import widgets/toasts
+// Draws the marker on the plank that the hand has picked out, and says what pressing it would do.
 import ./board
-import ./crossing { span }
-import ./deck { plank_at }
 import ./hand
-import ./herd { Who }
 import ./play
-import ./world { World }
+import ./target { Effect, effect_of }
 
-// The plank that the keys have picked. If a close-up moves on, its edge pushes the marker along.
-var picked: Int? = none
+live offer = hand.marked.map(plank => describe(effect_of(play.world, :plank(plank)))) else ""
 
-pub live marked = if @picked is some(plank) { some(in_picture(plank)) } else { hand.pointed }
-
-// What pressing the marked plank would do.
-live offer = @marked.map(plank => describe(play.world, plank)) else ""
-
-fn describe(world: World, plank: Int) -> Text {
-  if not world.crossing.has_plank(plank) { return "Put back" }
-  if world.crossing.pieces.get(plank) is some(lying) {
-    return "Rescue the {lying.piece.owner.goods()}"
+fn describe(effect: Effect) -> Text {
+  match effect {
+    :rescue(piece) => "Rescue the {piece.owner.goods()}"
+    :lift_out(_) => "Lift out"
+    :put_back(_) => "Put back"
+    :under_hoof(who) => "{who.title} is on it"
+    :nailed_down => panic("only the bridge's own planks are marked")
   }
-
-  owner = Who.all.first_where(who => world.stance(who).stands_on(plank)) else return "Lift out"
-  "{owner.title} is on it"
-}
-
-fn in_picture(plank: Int) -> Int {
-  (left, right) = play.camera.edges()
-  plank.clamp(plank_at(left) + 1, plank_at(right) - 1).clamp(0, span - 1)
-}
-
-pub fn forget_pick() { @picked = none }
-
-// The marker first appears in the middle of the picture.
-pub fn move_by(planks: Int) {
-  @picked = in_picture(@marked.map(plank => plank + planks) else plank_at(play.camera.center.x))
-}
-
-pub fn press_marked() {
-  if @marked is some(plank) { press(plank) } else { move_by(0) }
-}
-
-pub fn press(plank: Int) {
-  play.lift_out(plank) catch refusal {
-    match refusal {
-      :already_out => play.put_back(plank)
-      :under_hoof(yak) => explain("{Who.all[yak].title} has a hoof on that plank.")
-      :under_piece => play.rescue(plank)
-      :nailed_down => explain("The boardwalk is nailed down.")
-    }
-  }
-}
-
-// Someone who keeps trying is only told once at a time.
-action explain(reason: Text) {
-  skip if running for reason
-
-  toasts.show(reason, duration: 3s)
-  await sleep(3s)
 }
 
 pub view Marker() {
-  plank = @marked else return
+  plank = hand.marked else return
 
   <g class="marker" transform="translate({play.world.deck.point(plank).svg()})">
     <path class="outline" d={board.halo}/>
@@ -74,6 +29,6 @@ pub view Marker() {
 
 pub view SpokenMarker() {
   <p class="sr-only" role="status">
-    if @marked is some(plank) { "Plank {plank + 1}: {@offer}" }
+    if hand.marked is some(plank) { "Plank {plank + 1}: {@offer}" }
   </p>
 }

@@ -6,6 +6,7 @@ import ./deck { Cable, Percent, plank_at }
 import ./geometry { Point }
 import ./piece { Homecoming, Piece }
 import ./spillage { place_in_air }
+import ./target { Target, effect_of }
 import ./world { World }
 
 // The page opens with the caravan well on its way.
@@ -82,24 +83,37 @@ pub fn slacken(cable: Cable, slack: Percent) {
   @world.deck.slacken(cable, slack)
 }
 
-pub fn lift_out(plank: Int) { @world.lift_out(plank) }
-
-pub fn put_back(plank: Int) { @world.put_back(plank) }
-
-pub fn rescue(plank: Int) {
-  show_rescue(plank)
-  @world.rescue(plank)
+pub fn press(target: Target) {
+  match effect_of(@world, target) {
+    :rescue(piece) => rescue(piece)
+    :lift_out(plank) => @world.lift_out(plank)
+    :put_back(plank) => @world.put_back(plank)
+    :under_hoof(who) => explain("{who.title} has a hoof on that plank.")
+    :nailed_down => explain("The boardwalk is nailed down.")
+  }
 }
 
-// It's too late if the piece has been lost since it was pressed.
-pub fn rescue_in_air(piece: Piece) {
-  index = @world.cargo.flights.find_where(flight => flight.piece == piece) else return
-  send_home(piece, place_in_air(@world.cargo.flights[index], @world.deck))
-  @world.rescue_in_air(index)
+// Someone who keeps trying is only told once at a time.
+action explain(reason: Text) {
+  skip if running for reason
+
+  toasts.show(reason, duration: 3s)
+  await sleep(3s)
+}
+
+// It's too late if the piece has been lost or rescued since it was pressed.
+fn rescue(piece: Piece) {
+  if @world.crossing.plank_under(piece) is some(plank) {
+    send_home(piece, @world.deck.point(plank))
+    @world.rescue(plank)
+  } else if @world.cargo.flight_of(piece) is some(index) {
+    send_home(piece, place_in_air(@world.cargo.flights[index], @world.deck))
+    @world.rescue_in_air(index)
+  }
 }
 
 pub fn mend() {
-  for plank in @world.crossing.pieces.keys() { show_rescue(plank) }
+  for plank, lying in @world.crossing.pieces { send_home(lying.piece, @world.deck.point(plank)) }
   @world.mend()
 }
 
@@ -111,10 +125,6 @@ pub fn undo_mend() {
   } else if left_in > 1 {
     toasts.show("{left_in} planks stayed in, since hooves or pieces are on them.")
   }
-}
-
-fn show_rescue(plank: Int) {
-  send_home(@world.crossing.pieces[plank].piece, @world.deck.point(plank))
 }
 
 fn send_home(piece: Piece, from: Point) {

@@ -16,7 +16,7 @@ pub view Stage() {
     id="stage"
     class.tugging={hand.tug is not none}
     viewBox={play.camera.view_box()}
-    class.pointing={marker.marked is not none}
+    class.pointing={hand.marked is not none}
     role="application"
     aria-label="The footbridge. The left and right arrows pick a plank, and Enter lifts it out, puts it back or rescues the piece on it. Hold the up or down arrow to tug it."
     tabindex="0"
@@ -25,7 +25,7 @@ pub view Stage() {
     on.keydown.up.prevent={hand.start_pull(event.key, -1.0)}
     on.keydown.down.prevent={hand.start_pull(event.key, 1.0)}
     on.keyup={hand.end_pull(event.key)}
-    on.keydown.enter={if not event.repeat { marker.press_marked() }}
+    on.keydown.enter={if not event.repeat { hand.press_marked() }}
     on.blur={hand.lose_focus()}
     on.pointerleave={hand.leave()}
     on.pointerdown={hand.go_down(event)}

@@ -406,7 +406,7 @@ test "however it's bounced, Norbu spills near his hooves, two seconds apart, and
 }
 
 // Has a yak throw a piece at a plank, as though its load had swung.
-fn throw(edit world: World, who: Who, plank: Int) {
+pub fn throw(edit world: World, who: Who, plank: Int) {
   world.cargo.spill(who, world.pose(who).saddle(), plank, world.deck.time)
 }
 
