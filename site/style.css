@@ -19,9 +19,10 @@ main {
   background: var(--paper);
 }
 
+/* layout.stet has this 24rem too. */
 .scene { display: grid; grid-template-rows: 1fr auto; flex: 1 0 min(24rem, 100svh - 6rem); }
 
-/* Its least height is set by the camera, which has to know it. */
+/* Its least height comes from layout.stet, since the camera has to know it. */
 .picture { position: relative; display: flex; flex-direction: column; container-type: size; }
 .picture > svg { position: absolute; inset: 0; width: 100%; height: 100%; }
 
@@ -54,6 +55,7 @@ main {
 .counts { display: flex; flex-wrap: wrap; align-content: center; gap: 0 0.7rem; min-height: 1.75rem; white-space: nowrap; }
 .scene footer button, .invitation { grid-column: -2; justify-self: end; text-align: end; }
 
+/* The strip has two rows here. footing.css and layout.stet go by the same width. */
 @media (width < 44rem) {
   .scene > footer { grid-template-columns: 1fr auto; }
 }

@@ -1,7 +1,6 @@
 import icons { Icon }
 import widgets/toasts
 import widgets/tooltips
-import ./camera { has_low_sky, least_height }
 import ./cargo { Cargo }
 import ./chimes { Chimes, WebChimes }
 import ./controls { Controls }
@@ -37,8 +36,8 @@ view Page() {
       <div
         class="picture"
         class.close-up={play.is_close_up}
-        class.low-sky={has_low_sky(play.window_size)}
-        style.min-height="{least_height(play.window_size).ceil()}px"
+        class.low-sky={play.window_size.has_low_sky()}
+        style.min-height="{play.window_size.least_picture_height().ceil()}px"
       >
         <header>
           <h1>"Yaks on the Footbridge"</h1>

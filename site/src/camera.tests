@@ -96,11 +96,12 @@ test "nothing that's done to the bridge moves any yak's close-up until time pass
   width: Pixels,
   height: Pixels,
 ) {
+  window_size = WindowSize { width, height }
   var world = under_way()
   for (move, tenths) in moves {
-    before = Who.all.map(who => framing(world, who, (width, height)))
+    before = Who.all.map(who => framing(world, who, window_size))
     make(edit world, move)
-    expect Who.all.map(who => framing(world, who, (width, height))) == before
+    expect Who.all.map(who => framing(world, who, window_size)) == before
     world.advance(F64(tenths) / 10.0)
   }
 }
@@ -110,7 +111,7 @@ test "whatever the slack and the gaps, a quiet bridge's dots are above a flat pi
   right: Percent,
   gap: Plank,
 ) {
-  (width, height) = (1920, 480)
+  window_size = WindowSize { width: 1920, height: 480 }
   var world = under_way()
   world.deck.slacken(:left, left)
   world.deck.slacken(:right, right)
@@ -124,8 +125,8 @@ test "whatever the slack and the gaps, a quiet bridge's dots are above a flat pi
     world.advance(0.7)
     for yak in world.yaks {
       for subject in [some(yak.who), none] {
-        camera = framing(world, subject, (width, height))
-        stage = Point(F64(width), least_height((width, height)))
+        camera = framing(world, subject, window_size)
+        stage = Point(F64(window_size.width), window_size.least_picture_height())
         lower_edge = camera.point_at(stage, stage).y
         for plank in yak.options { expect world.deck.y(plank) + 35.0 < lower_edge }
       }

@@ -13,6 +13,7 @@
 .key { width: 0.7rem; height: 0.7rem; margin-left: 0.4rem; border: 2px solid #d9861c; border-radius: 50%; background: #fffcf5; }
 .key.filled { background: #d9861c; }
 
+/* The legend is the strip's first row here. style.css and layout.stet go by the same width. */
 @media (width < 44rem) {
   .legend { grid-area: 1 / 1 / auto / -1; justify-content: center; min-height: 1.1rem; }
 }

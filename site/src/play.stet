@@ -4,6 +4,7 @@ import ./camera { framing, whole_bridge }
 import ./herd { Who }
 import ./deck { Cable, Percent, plank_at }
 import ./geometry { Point }
+import ./layout { WindowSize }
 import ./piece { Homecoming, Piece }
 import ./spillage { place_in_air }
 import ./target { Target, effect_of }
@@ -25,11 +26,10 @@ pub var is_paused = false
 // These aren't part of the world, since they fly on through a pause.
 pub var homecomings: List<Homecoming> = []
 
-// On a phone, the whole bridge is too small to play with.
-pub var followed: Who? = if Window.size().0 < 700 { :norbu } else { none }
-pub var camera = framing(@world, @followed, Window.size())
+pub var window_size = measure_window()
 
-pub var window_size = Window.size()
+pub var followed: Who? = if @window_size.opens_close_up() { :norbu } else { none }
+pub var camera = framing(@world, @followed, @window_size)
 
 pub live pixel = @camera.pixel(@window_size)
 
@@ -42,6 +42,11 @@ fn under_way() -> World {
   fresh
 }
 
+fn measure_window() -> WindowSize {
+  (width, height) = Window.size()
+  WindowSize { width, height }
+}
+
 task run_clock {
   var last_frame = await Window.next_frame()
   loop {
@@ -49,7 +54,7 @@ task run_clock {
     seconds = min((now - last_frame) / 1000.0, longest_frame)
     last_frame = now
     if not @is_paused { @world.advance(seconds) }
-    @window_size = Window.size()
+    @window_size = measure_window()
     @camera.glide(framing(@world, @followed, @window_size), seconds)
     if not @homecomings.is_empty() { fly_home(seconds) }
   }
