@@ -1,7 +1,8 @@
 import test_tabs { becomes_true, css, wait }
+import ./driving { open_page, point_to }
 import ./geometry { Point }
 import ./herd { Who }
-import ./reading { open_page, plank_point, point_to, position, hooves_down }
+import ./reading { hooves_down, plank_point, position }
 
 with test_tabs
 

@@ -1,5 +1,5 @@
 import test_tabs { wait }
-import ./reading { open_page }
+import ./driving { open_page }
 
 data Ear { pitches: List<F64> = [] }
 

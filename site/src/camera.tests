@@ -1,6 +1,6 @@
 import test_tabs { BoundingBox, BrowserTab, css, wait }
 import ./deck { Cable, Percent }
-import ./reading { open_window, slacken_both }
+import ./driving { open_window, slacken_both }
 
 fn deck_on_screen(tab: BrowserTab) -> List<BoundingBox> {
   tab.bounding_boxes(css(".plank, .options circle, .trunk"))

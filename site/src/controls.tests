@@ -1,6 +1,7 @@
-import test_tabs { BrowserTab, becomes_true, css, open_blank_tab, wait }
+import test_tabs { BrowserTab, becomes_true, css, wait }
 import ./deck { plank_at }
-import ./reading { click_at, hooves_down, numbers, open_page, pick, plank_point, position }
+import ./driving { click_at, open_page, open_window, pick }
+import ./reading { hooves_down, numbers, plank_point, position }
 
 with test_tabs
 
@@ -205,10 +206,8 @@ test "U is heard straight after Mend has been clicked, or with a slider in focus
 
 test "on a phone, Bounce, Mend, Undo and Pause or Resume are in one row" {
   set_time_limit(120s)
-  tab = open_blank_tab()
-  if each(false, true) { tab.add_touch_screen() }
-  tab.resize(each(390, 360, 320), 660)
-  tab.visit("/")
+  is_touch = each(false, true)
+  tab = open_window(each(390, 360, 320), 660, is_touch: is_touch)
   for last in ["Pause", "Resume"] {
     row = tab.bounding_box("Bounce").y
     expect ["Mend", "Undo", last].map(label => tab.bounding_box(label).y) == [row, row, row]

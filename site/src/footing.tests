@@ -1,7 +1,6 @@
-import test_tabs { BrowserTab, becomes_true, css, open_blank_tab, wait }
-import ./reading {
-  click_at, hooves_down, numbers, open_page, open_window, plank_point, position, slacken_both,
-}
+import test_tabs { BrowserTab, becomes_true, css, wait }
+import ./driving { click_at, open_page, open_window, slacken_both }
+import ./reading { hooves_down, numbers, plank_point, position }
 
 with test_tabs
 
@@ -62,12 +61,9 @@ test "whichever planks are lifted out, the gaps lose their tints and rings, and 
 test "as he crosses a slack bridge, Norbu's hooves and dots are clear of the legend and the counts" {
   set_time_limit(240s)
   (width, height) = each((390, 660), (1280, 800))
-  tab = open_blank_tab()
-  tab.resize(width, height)
-  tab.visit("/")
-  tab.set_frame_rate(10)
+  tab = open_window(width, height)
   if width > 700 { tab.click("Follow Norbu") }
-  for cable in ["Left cable", "Right cable"] { tab.type(cable, "100") }
+  slacken_both(tab)
   tab.click("Footing")
   var dots_seen = 0
   for _ in 0..40 {

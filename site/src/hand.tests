@@ -1,8 +1,7 @@
 import test_tabs { BrowserTab, css, wait }
+import ./driving { click_at, open_page, pick, point_to, point_to_pixel }
 import ./geometry { Point }
-import ./reading {
-  click_at, middle_of, numbers, open_page, pick, plank_point, point_to, point_to_pixel, position,
-}
+import ./reading { middle_of, numbers, plank_point, position }
 
 with test_tabs
 

@@ -1,5 +1,6 @@
 import test_tabs { css }
-import ./reading { click_at, open_page, plank_point }
+import ./driving { click_at, open_page }
+import ./reading { plank_point }
 
 with test_tabs
 

@@ -1,8 +1,9 @@
 // Where the page puts things in windows of different shapes.
 import test_tabs { BoundingBox, BrowserTab, css, wait }
+import ./driving { open_window, slacken_both }
 import ./geometry { Point }
 import ./herd { Who }
-import ./reading { middle_of, open_window, plank_point, slacken_both }
+import ./reading { middle_of, plank_point }
 
 with test_tabs
 

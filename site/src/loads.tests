@@ -1,5 +1,5 @@
 import test_tabs { css, wait }
-import ./reading { open_page }
+import ./driving { open_page }
 
 with test_tabs
 

@@ -1,7 +1,8 @@
 import test_tabs { css, wait }
+import ./driving { click_at, open_page, point_to }
 import ./geometry { Point }
 import ./herd { Who }
-import ./reading { click_at, hooves_down, numbers, open_page, plank_point, point_to, position }
+import ./reading { hooves_down, numbers, plank_point, position }
 
 with test_tabs
 

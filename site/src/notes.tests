@@ -1,5 +1,6 @@
 import test_tabs { css, role, wait }
-import ./reading { click_at, open_page, position, spill_salt }
+import ./driving { click_at, open_page, spill_salt }
+import ./reading { planks_with_pieces, position }
 
 with test_tabs
 
@@ -40,8 +41,7 @@ test "following the hints completes the notes" {
 
   expect tab.texts(css(".seen-count")) == ["7/8"]
   tab.click("Pause")
-  plank =
-    List.filled_by(64, i => tab.count(css("#piece-{i}"))).find(1) else panic("a piece is lying")
+  plank = planks_with_pieces(tab).first() else panic("a piece is lying")
   click_at(tab, position(tab, "#piece-{plank}"))
   expect tab.texts(css(".seen-count")) == ["8/8"]
   expect tab.is_visible("Your field notes are complete. The yaks forgive you.")

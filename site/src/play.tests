@@ -1,5 +1,6 @@
 import test_tabs { css, wait }
-import ./reading { numbers, open_page, open_window, position }
+import ./driving { open_page, open_window }
+import ./reading { numbers, position }
 
 with test_tabs
 

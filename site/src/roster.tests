@@ -1,5 +1,6 @@
-import test_tabs { css, open_blank_tab, wait }
-import ./reading { click_at, numbers, open_page, plank_point, position }
+import test_tabs { css, wait }
+import ./driving { click_at, open_page, open_window }
+import ./reading { numbers, plank_point, position }
 
 with test_tabs
 
@@ -33,9 +34,7 @@ test "pressing a card follows that yak, until the whole bridge is asked for" {
 }
 
 test "a phone starts close up, fits its screen, and lifts the plank that's tapped" {
-  tab = open_blank_tab()
-  tab.resize(390, 800)
-  tab.visit("/")
+  tab = open_window(390, 800)
   expect tab.is_visible("Whole bridge") and not tab.overflows_horizontally(css("html"))
   expect tab.bounding_box(css("main")).height == 800.0
   click_at(tab, plank_point(tab, 22))

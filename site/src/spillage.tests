@@ -1,18 +1,16 @@
-import test_tabs { BrowserTab, becomes_true, css, open_blank_tab, wait }
-import ./geometry { Point }
-import ./reading {
-  click_at, click_pixel, middle_of, point_to_pixel, numbers, open_page, pick, plank_point,
-  plank_with_piece, point_to, position, slacken_both, spill_salt,
+import test_tabs { BrowserTab, becomes_true, css, wait }
+import ./driving {
+  click_at, click_pixel, open_page, open_window, pick, point_to, point_to_pixel, slacken_both,
+  spill_salt, throw_salt,
 }
+import ./geometry { Point }
+import ./reading { middle_of, numbers, plank_point, plank_with_piece, planks_with_pieces, position }
 
 with test_tabs
 
 test "a bounce under Norbu is seen to throw a salt bag in an arc, and it then rides the deck" {
   set_time_limit(120s)
-  tab = open_page()
-  wait(11s)
-  tab.click("Bounce")
-  expect becomes_true(1s, () => tab.count(css(".flying.coat-norbu")) == 1)
+  tab = throw_salt()
   expect tab.count(css("#norbu .goods")) == 2
   expect tab.texts(css("#about-norbu .carries")) == ["Carries 2 salt bags"]
   var path = List<Point>()
@@ -117,11 +115,7 @@ test "Mend is enabled by pieces alone, and gives each back to its yak" {
 
 test "on a phone, a piece is big enough to see and to tap, and the plank beside it can still be lifted" {
   set_time_limit(120s)
-  tab = open_blank_tab()
-  tab.add_touch_screen()
-  tab.resize(390, 800)
-  tab.visit("/")
-  tab.set_frame_rate(10)
+  tab = open_window(390, 800, is_touch: true)
   tab.click("Bounce")
   wait(2s)
   tab.click("Pause")
@@ -221,7 +215,7 @@ fn point_round_each_piece(tab: BrowserTab) {
   stage = tab.bounding_box(css("#stage"))
   drawn_radius = max(17.0 * stage.width / numbers(tab, "#stage", "viewBox")[2], 12.0)
   middles = tab.bounding_boxes(css(".lying .disc")).map(middle_of)
-  planks = List.filled_by(64, plank => plank).filter(plank => tab.count(css("#piece-{plank}")) == 1)
+  planks = planks_with_pieces(tab)
   for plank in planks {
     middle = middle_of(tab.bounding_box(css("#piece-{plank} .disc")))
     tilt = numbers(tab, "#piece-{plank}", "transform")[2]
@@ -262,10 +256,7 @@ test "however a board leans, each of its corners is its own" {
 
 test "a click on a piece in the air rescues it, and lifts no plank" {
   set_time_limit(120s)
-  tab = open_page()
-  wait(11s)
-  tab.click("Bounce")
-  expect becomes_true(1s, () => tab.count(css(".flying.coat-norbu")) == 1)
+  tab = throw_salt()
   wait(each(300ms, 700ms))
   tab.click("Pause")
   click_pixel(tab, middle_of(tab.bounding_box(css(".flying.coat-norbu .disc"))))
@@ -297,7 +288,7 @@ test "where two discs overlap, the nearer middle wins" {
   tab.click("Pause")
   tab.resize(320, 800)
   wait(1s)
-  planks = List.filled_by(64, plank => plank).filter(plank => tab.count(css("#piece-{plank}")) == 1)
+  planks = planks_with_pieces(tab)
   middles = planks.map(plank => middle_of(tab.bounding_box(css("#piece-{plank} .disc"))))
   first = List
       .filled_by(planks.size - 1, i => i)
@@ -311,10 +302,7 @@ test "where two discs overlap, the nearer middle wins" {
 
 test "a press on a piece in the air rescues it on release, though it has landed by then" {
   set_time_limit(120s)
-  tab = open_page()
-  wait(11s)
-  tab.click("Bounce")
-  expect becomes_true(1s, () => tab.count(css(".flying.coat-norbu")) == 1)
+  tab = throw_salt()
   wait(300ms)
   point_to_pixel(tab, middle_of(tab.bounding_box(css(".flying.coat-norbu .disc"))))
   tab.pointer_down()

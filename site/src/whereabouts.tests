@@ -1,7 +1,8 @@
 import test_tabs { becomes_true, css, wait }
+import ./driving { click_at, open_window }
 import ./geometry { Point }
 import ./herd { Who }
-import ./reading { click_at, numbers, open_window, plank_point, position }
+import ./reading { numbers, plank_point, position }
 
 with test_tabs
 
