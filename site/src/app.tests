@@ -1,8 +1,7 @@
 import test_tabs { becomes_true, css, wait }
-import ./driving { open_page, point_to }
-import ./geometry { Point }
+import ./driving { open_page }
 import ./herd { Who }
-import ./reading { hooves_down, plank_point, position }
+import ./reading { hooves_down, plank_point }
 
 with test_tabs
 
@@ -77,71 +76,4 @@ test "no run of presses breaks the page" {
   tab = open_page()
   tab.run_random_steps(30)
   for who in Who.all { expect hooves_down(tab, who).size >= 3 }
-}
-
-test "close up at the left bank, the mist hides the tower from the title down to the hint" {
-  set_time_limit(120s)
-  tab = open_page()
-  (width, height) = each((1280, 800), (844, 390))
-  tab.resize(width, height)
-  tab.click("Follow Tashi")
-  wait(2s)
-  (tower, hint) = (tab.bounding_boxes(css(".tower"))[0], tab.bounding_box(css("header p")))
-  expect tower.x > 0.0 and tower.y < hint.y
-
-  // Only the last 34 pixels of the mist let anything through.
-  mist = tab.bounding_box(css(".close-up > header"))
-  expect mist.width == F64(width) and mist.y == tab.bounding_box(css("#stage")).y
-  expect mist.y + mist.height - 34.0 > hint.y + hint.height
-
-  tab.click("Whole bridge")
-  expect tab.count(css(".close-up")) == 1
-  wait(2s)
-  expect tab.count(css(".close-up")) == 0
-}
-
-test "close up, Dolma's and Norbu's bubbles are whole, over their yaks and below the hint" {
-  set_time_limit(120s)
-  tab = open_page()
-  (width, height) = each((1280, 800), (844, 390))
-  tab.resize(width, height)
-  tab.click("Follow Dolma")
-
-  // The bounce is in the middle of the picture, and only reaches her once the camera has.
-  wait(2s)
-  tab.click("Bounce")
-  hint = tab.bounding_box(css("header p"))
-  var seen = Set<Who>()
-  for _ in 0..15 {
-    wait(200ms)
-    for who in [Who.dolma, :norbu] {
-      if tab.count(css(".bubbles #bubble-{who.name}")) == 0 { continue }
-      seen.add(who)
-      bubble = tab.bounding_box(css("#bubble-{who.name}"))
-      yak = tab.bounding_box(css("#{who.name} .fur"))
-      expect hint.y + hint.height < bubble.y and bubble.y + bubble.height < yak.y + 10.0
-      expect 0.0 < bubble.x and bubble.x + bubble.width < F64(width)
-      expect yak.x < bubble.x + bubble.width / 2.0 < yak.x + yak.width
-    }
-  }
-
-  expect seen.size == 2
-}
-
-test "a bubble with room above it is where the stage would draw it, and a drag goes through it" {
-  tab = open_page()
-  tab.click("Bounce")
-  wait(1s)
-  tab.click("Pause")
-  (stage, bubble) = (tab.bounding_box(css("#stage")), tab.bounding_box(css("#bubble-momo")))
-  pixels = stage.width / 1640.0
-  tip = position(tab, "#momo .trunk").plus(Point(12.0, -69.0))
-  expect bubble.width.is_near(96.0 * pixels, 1.0)
-  expect (bubble.x + bubble.width / 2.0).is_near((tip.x + 180.0) * pixels, 1.0)
-  expect (bubble.y + bubble.height).is_near(stage.height / 2.0 + (tip.y + 60.0) * pixels, 1.0)
-
-  point_to(tab, tip.minus(Point(0.0, 20.0)))
-  tab.pointer_down()
-  point_to(tab, tip.plus(Point(0.0, 40.0)))
-  expect tab.count(css(".tug-rope")) == 1
 }

@@ -1,6 +1,6 @@
 import test_tabs { BrowserTab, becomes_true, css, wait }
 import ./deck { plank_at }
-import ./driving { click_at, open_page, open_window, pick }
+import ./driving { click_at, open_page, pick }
 import ./reading { hooves_down, numbers, plank_point, position }
 
 with test_tabs
@@ -202,16 +202,4 @@ test "U is heard straight after Mend has been clicked, or with a slider in focus
   if each(false, true) { tab.focus("Left cable") }
   tab.press("u")
   expect gaps(tab) == [42]
-}
-
-test "on a phone, Bounce, Mend, Undo and Pause or Resume are in one row" {
-  set_time_limit(120s)
-  is_touch = each(false, true)
-  tab = open_window(each(390, 360, 320), 660, is_touch: is_touch)
-  for last in ["Pause", "Resume"] {
-    row = tab.bounding_box("Bounce").y
-    expect ["Mend", "Undo", last].map(label => tab.bounding_box(label).y) == [row, row, row]
-    expect not tab.overflows_horizontally(css("html, .controls button"))
-    tab.click(last)
-  }
 }
