@@ -1,6 +1,9 @@
+import sim
 import test_tabs { BoundingBox, BrowserTab, css, wait }
 import ./deck { Cable, Percent }
 import ./driving { open_window, slacken_both }
+import ./moves { Move, Plank, make, try_to_lift }
+import ./world { under_way }
 
 fn deck_on_screen(tab: BrowserTab) -> List<BoundingBox> {
   tab.bounding_boxes(css(".plank, .options circle, .trunk"))
@@ -70,35 +73,19 @@ test "in a pause, the words that Mend and Undo change don't push the picture abo
   }
 }
 
-type Plank = Int where 0 <= it < 64
 type Tenths = Int where 0 <= it <= 30
 type Pixels = Int where 320 <= it <= 2560
-type Move = slacken(Cable, Percent) | lift(Plank) | rescue(Plank) | mend | undo
-
-fn make(edit world: World, move: Move) {
-  match move {
-    :slacken(cable, slack) => world.deck.slacken(cable, slack)
-    :lift(plank) => world.lift_out(plank) catch _ {}
-    :rescue(plank) => world.rescue(plank)
-    :mend => world.mend()
-    :undo => _ = world.undo_mend()
-  }
-}
-
-fn under_way() -> World {
-  var world = World()
-  world.advance(36.0)
-  world
-}
 
 test "nothing that's done to the bridge moves any yak's close-up until time passes" (
-  moves: List<(Move, Tenths)>,
+  draws: List<(Cable, Percent, Plank, Tenths)>,
   width: Pixels,
   height: Pixels,
 ) {
+  set_time_limit(120s)
   window_size = WindowSize { width, height }
   var world = under_way()
-  for (move, tenths) in moves {
+  for (cable, slack, plank, tenths) in draws {
+    move = sim.one_of<Move>([:slacken(cable, slack), :lift(plank), :rescue(plank), :mend, :undo])
     before = Who.all.map(who => framing(world, who, window_size))
     make(edit world, move)
     expect Who.all.map(who => framing(world, who, window_size)) == before
@@ -115,9 +102,7 @@ test "whatever the slack and the gaps, a quiet bridge's dots are above a flat pi
   var world = under_way()
   world.deck.slacken(:left, left)
   world.deck.slacken(:right, right)
-  for plank in gap..(gap + 4) {
-    world.lift_out(plank) catch _ {}
-  }
+  for plank in gap..(gap + 4) { try_to_lift(edit world, plank) }
 
   // A sudden change of slack is a hard bounce, so that's left to die down.
   world.advance(8.0)

@@ -1,41 +1,14 @@
+import sim
 import ./crossing { Heading }
-import ./deck { Percent, plank_at }
+import ./deck { plank_at }
 import ./herd { Mood }
+import ./moves { Mischief, Move, Plank, bounce_under, make, try_to_lift }
 import ./pose { Limb }
 
-type Plank = Int where 0 <= it < 64
-
-type Mischief =
-  | lift(Plank)
-  | lift_three(Plank)
-  | snatch(Who)
-  | lay(Plank)
-  | pull(Plank, i16)
-  | let_go
-  | thump(Plank)
-  | slacken(Cable, Percent)
-
-fn under_way() -> World {
+pub fn under_way() -> World {
   var world = World()
   world.advance(36.0)
   world
-}
-
-fn try_to_lift(edit world: World, plank: Int) {
-  world.lift_out(plank) catch _ {}
-}
-
-fn commit(edit world: World, mischief: Mischief) {
-  match mischief {
-    :lift(plank) => try_to_lift(edit world, plank)
-    :lift_three(first) => for plank in first..(first + 3) { try_to_lift(edit world, plank) }
-    :snatch(who) => for leg in Leg.all { try_to_lift(edit world, world.stance(who).plank(leg)) }
-    :lay(plank) => world.put_back(plank)
-    :pull(plank, y) => world.deck.hold(plank, F64(y))
-    :let_go => world.deck.let_go()
-    :thump(plank) => world.deck.thump(plank, 600.0)
-    :slacken(cable, slack) => world.deck.slacken(cable, slack)
-  }
 }
 
 // Each hoof that's down is drawn on its own plank, at the end of a leg of about the right length.
@@ -103,7 +76,7 @@ test "on a heaving deck, a step back and a snatched hoof go to the steadiest pla
     if frame % 90 == 0 {
       world.mend()
       for plank in 40..44 { try_to_lift(edit world, plank) }
-      for who in Who.all { commit(edit world, :snatch(who)) }
+      for who in Who.all { make(edit world, :snatch(who)) }
     }
 
     before = copy world
@@ -148,7 +121,7 @@ test "in any frame, a plank that a hoof is drawn on can't be lifted out" (
   set_time_limit(120s)
   var world = under_way(), touches = 0
   for mischief in mischiefs {
-    commit(edit world, mischief)
+    make(edit world, mischief)
     for _ in 0..30 {
       world.tick(longest_tick)
       for limb in Who.all.flat_map(who => world.pose(who).limbs) {
@@ -198,7 +171,7 @@ test "at every tick, the count is how often a yak has set its fourth hoof on the
   var world = under_way(), landed = Set<(Who, Leg)>(), arrivals = 0
   for frame in 0..3600 {
     if frame % 60 == 0 and mischiefs.get(frame / 60) is some(mischief) {
-      commit(edit world, mischief)
+      make(edit world, mischief)
     }
 
     if frame == 600 {
@@ -261,7 +234,7 @@ test "after any mischief, a mended bridge gets every yak walking again" (
   set_time_limit(120s)
   var world = under_way()
   for mischief in mischiefs {
-    commit(edit world, mischief)
+    make(edit world, mischief)
     world.advance(0.7)
     for who in Who.all { check_pose(world, who) }
     for plank in 0..span { expect -200.0 < world.deck.y(plank) < 380.0 }
@@ -337,11 +310,6 @@ test "without spills, the yaks walk as they always have" {
 
 fn walk_to(edit world: World, who: Who, plank: Int) {
   while not world.body(who).x.is_near(plank_x(plank), 10.0) { world.tick(longest_tick) }
-}
-
-// This is as hard as the Bounce button.
-fn bounce_under(edit world: World, who: Who) {
-  world.deck.thump(plank_at(world.body(who).x), 620.0)
 }
 
 test "one bounce under a yak that's walking mid-bridge throws one piece, at any point in its stride" {
@@ -563,43 +531,37 @@ test "Undo snatches a plank that a hoof is only heading for, and the hoof comes 
   expect world.stance(:pema).front() > 3
 }
 
-type Turn = mischief(Mischief) | bounce(Who) | mend | undo
-
 test "under any meddling, Undo brings back the course that a watcher noted at the last Mend" (
-  turns: [Turn; 30],
+  draws: [(Mischief, Who); 30],
 ) {
   set_time_limit(120s)
   var world = under_way(), noted: (List<Int>, (Int, Int))? = none
-  for turn in turns {
-    before = copy world
-    match turn {
-      :mischief(mischief) => commit(edit world, mischief)
-      :bounce(who) => bounce_under(edit world, who)
-      :mend => {
-        if not gaps(world).is_empty() or slacks(world) != (0, 0) {
-          noted = (gaps(world), slacks(world))
-        }
+  for (mischief, target) in draws {
+    move = sim.one_of<Move>([mischief, :bounce(target), :mend, :undo])
+    var before = copy world
+    make(edit world, move)
+    if move == :mend and (not gaps(before).is_empty() or slacks(before) != (0, 0)) {
+      noted = (gaps(before), slacks(before))
+    }
 
-        world.mend()
+    if move == :undo {
+      (planks, settings) = noted.take() else ([], slacks(before))
+      held = planks.filter(plank => {
+        before.crossing.pieces.has(plank) or Who.all.any(who => before.stance(who).stands_on(plank))
+      })
+
+      expect slacks(world) == settings
+      for plank in 0..64 {
+        expect gaps(world).has(plank)
+          == (gaps(before).has(plank) or (planks.has(plank) and not held.has(plank)))
       }
-      :undo => {
-        (planks, settings) = noted.take() else ([], slacks(before))
-        held = planks.filter(plank => {
-          before.crossing.pieces.has(plank)
-            or Who.all.any(who => before.stance(who).stands_on(plank))
-        })
 
-        expect world.undo_mend() == held.size
-        expect slacks(world) == settings
-        for plank in 0..64 {
-          expect gaps(world).has(plank)
-            == (gaps(before).has(plank) or (planks.has(plank) and not held.has(plank)))
-        }
+      expect carried(world) == carried(before) and world.crossings() == before.crossings()
+      expect world.cargo.delivered() == before.cargo.delivered()
+      expect world.cargo.lost() == before.cargo.lost()
 
-        expect carried(world) == carried(before) and world.crossings() == before.crossings()
-        expect world.cargo.delivered() == before.cargo.delivered()
-        expect world.cargo.lost() == before.cargo.lost()
-      }
+      // `make` drops the count of planks that stayed in, so this asks for it again.
+      expect before.undo_mend() == held.size
     }
 
     world.advance(0.9)
@@ -607,8 +569,6 @@ test "under any meddling, Undo brings back the course that a watcher noted at th
     for who in Who.all { check_pose(world, who) }
   }
 }
-
-type Meddling = mischief(Mischief) | bounce(Who) | rescue_one | mend
 
 // What someone watching would note down. `strays` has the pieces that they've seen thrown, by
 // serial, with how many crossings that yak had made by then.
@@ -623,6 +583,12 @@ type Ledger {
 fn Ledger.note_rescue(edit self, serial: Int) {
   (who, crossings) = @strays.swap_remove(serial) else panic("only a stray is rescued")
   if crossings == @crossings[Int(who)] { @carried[Int(who)] += 1 } else { @delivered += 1 }
+}
+
+fn Ledger.note_move(edit self, before: World, move: Move) {
+  for plank, lying in before.crossing.pieces {
+    if move == :mend or move == :rescue(Plank(plank)) { @note_rescue(lying.piece.serial) }
+  }
 }
 
 fn Ledger.note_tick(edit self, before: World, after: World) {
@@ -656,25 +622,18 @@ fn Ledger.note_tick(edit self, before: World, after: World) {
 }
 
 test "under any meddling, the loads and the counts agree with a ledger kept by watching" (
-  meddlings: [Meddling; 14],
+  draws: [(Mischief, Who); 14],
 ) {
   set_time_limit(120s)
   var world = under_way(), ledger = Ledger {}
   bounce_under(edit world, :pema)
-  for meddling in meddlings {
-    match meddling {
-      :mischief(mischief) => commit(edit world, mischief)
-      :bounce(who) => bounce_under(edit world, who)
-      :rescue_one => if world.crossing.pieces.keys().first() is some(plank) {
-        ledger.note_rescue(world.crossing.pieces[plank].piece.serial)
-        world.rescue(plank)
-      }
-      :mend => {
-        for _, lying in world.crossing.pieces { ledger.note_rescue(lying.piece.serial) }
-        world.mend()
-        world.deck.let_go()
-      }
-    }
+  for (mischief, target) in draws {
+    // With no piece lying, a rescue does nothing at any plank.
+    first_piece = Plank(world.crossing.pieces.keys().first() else 0)
+    move = sim.one_of<Move>([mischief, :bounce(target), :rescue(first_piece), :mend])
+    ledger.note_move(world, move)
+    make(edit world, move)
+    if move == :mend { world.deck.let_go() }
 
     for _ in 0..180 {
       before = copy world
