@@ -48,7 +48,7 @@ fn pulled_point() -> Point? {
 }
 
 fn target_under(event: PointerEvent) -> Target? {
-  target_at(play.world, play.homecomings, scene_point(event))
+  target_at(play.world, play.homecomings, scene_point(event), play.pixel)
 }
 
 // The plank of the bridge that a click would press, or that has the piece that it would.

@@ -3,10 +3,10 @@ import widgets/toasts
 import ./camera { framing, whole_bridge }
 import ./herd { Who }
 import ./deck { Cable, Percent, plank_at }
+import ./disc { place_in_air }
 import ./geometry { Point }
 import ./layout { WindowSize }
 import ./piece { Homecoming, Piece }
-import ./spillage { place_in_air }
 import ./target { Target, effect_of }
 import ./world { World }
 

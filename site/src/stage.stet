@@ -44,7 +44,7 @@ pub view Stage() {
         carried={play.world.cargo.load(yak.who).carried}
       />
     }
-    <Spillage world={play.world} homecomings={play.homecomings}/>
+    <Spillage world={play.world} homecomings={play.homecomings} pixel={play.pixel}/>
     <Marker/>
     <TugRope/>
   </svg>

@@ -3,15 +3,18 @@
 import ./board { board_at }
 import ./crossing { span }
 import ./deck { plank_at }
+import ./disc { Disc, all_discs }
 import ./geometry { Point }
 import ./herd { Who }
 import ./piece { Homecoming, Piece }
 import ./rules { is_occupied }
-import ./spillage { is_on_gone_piece, piece_near, piece_under }
 import ./world { World }
 
 // A plank is a small and moving target, so this much above or below it counts too.
 const plank_margin = 36.0
+
+// However small a piece is drawn, a tap this many pixels from its middle counts.
+const piece_reach = 22.0
 
 // A press on a piece follows it if it lands or hops, and doesn't lift a plank if it has rolled off.
 pub type Target = plank(Int) | piece(Piece)
@@ -19,13 +22,30 @@ pub type Target = plank(Int) | piece(Piece)
 pub type Effect = rescue(Piece) | lift_out(Int) | put_back(Int) | under_hoof(Who) | nailed_down
 
 // What's drawn at the point comes before what's only near it, and a piece comes before a plank.
-pub fn target_at(world: World, homecomings: [Homecoming], point: Point) -> Target? {
-  if piece_under(world, point) is some(piece) { return :piece(piece) }
-  if is_on_gone_piece(world, homecomings, point) { return none }
+// `pixel` is how far one pixel of the screen is in the scene.
+pub fn target_at(world: World, homecomings: [Homecoming], point: Point, pixel: F64) -> Target? {
+  discs = all_discs(world, homecomings)
+  loose = discs
+    .filter(disc => disc.can_be_rescued())
+    .sorted_by(disc => disc.middle(pixel).distance(point))
+  if loose.first_where(disc => covers(disc, point, pixel)) is some(disc) {
+    return :piece(disc.piece)
+  }
+
+  // A piece that's already lost or rescued still hides what's behind it.
+  if discs.any(disc => not disc.can_be_rescued() and covers(disc, point, pixel)) { return none }
   if board_at(world.deck, point) is some(plank) { return target_on(world, plank) }
-  if piece_near(world, point) is some(piece) { return :piece(piece) }
+  if loose.first() is some(nearest)
+      and nearest.middle(pixel).distance(point) <= piece_reach * pixel {
+    return :piece(nearest.piece)
+  }
+
   depth = point.y - world.deck.y_at(point.x)
   if depth.abs() <= plank_margin { target_on(world, plank_at(point.x)) } else { none }
+}
+
+fn covers(disc: Disc, point: Point, pixel: F64) -> Bool {
+  disc.middle(pixel).distance(point) <= disc.outer_radius(pixel)
 }
 
 fn target_on(world: World, plank: Int) -> Target {
