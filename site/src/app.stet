@@ -22,7 +22,7 @@ claim never uses Yak.advance except [World.tick]
 claim never uses Crossing.rejoin except [World.tick]
 
 // Nor can one throw, lay or lose a piece, or unload or reload a yak.
-claim never uses Cargo.spill except [World.swing_load]
+claim never uses Cargo.spill except [World.spill_if_swinging_hard]
 claim never uses Crossing.lay except [Cargo.land_first, Cargo.tumble]
 claim never uses Cargo.lose except [Cargo.land_first, Cargo.tumble]
 claim never uses Cargo.unload except [World.finish_trip]

@@ -36,7 +36,8 @@ pub type Body {
   pub readonly posture: Posture = Posture {},
   // This follows the height of the deck, a little late.
   bounce: Spring = Spring {},
-  load: Spring = Spring {},
+  // This swings the load.
+  sway_spring: Spring = Spring {},
 }
 
 pub fn Body.new(yak: Yak, stance: Stance, deck: Deck) -> Body {
@@ -68,7 +69,7 @@ pub fn Body.advance(edit self, yak: Yak, stance: Stance, deck: Deck, seconds: F6
   // The load rocks with each stride, and is thrown about when the deck heaves or tips.
   rocking = stance.raised.map(leg => if leg.is_near { 0.1 } else { -0.1 }) else 0.0
   heaving = (@bounce.speed * 0.004 + ground.pitch * 0.3).clamp(-0.7, 0.7)
-  @load.chase(rocking + heaving, 42.0, 1.8, seconds)
+  @sway_spring.chase(rocking + heaving, 42.0, 1.8, seconds)
 
   goal = posture_for(yak.mood)
   @posture = Posture {
@@ -85,8 +86,8 @@ pub fn Body.squash(self, ground: Ground) -> F64 {
 
 // The load's angle from hanging straight down, in radians, which is positive as it swings back. Its
 // straps stop it at 1.
-pub fn Body.sway(self) -> F64 { @load.value.tanh() }
+pub fn Body.sway(self) -> F64 { @sway_spring.value.tanh() }
 
 pub fn Body.swings_hard(self) -> Bool { @sway().abs().to_degrees() > hard_swing }
 
-pub fn Body.sway_speed(self) -> F64 { @load.speed }
+pub fn Body.sway_speed(self) -> F64 { @sway_spring.speed }

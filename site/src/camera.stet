@@ -26,13 +26,14 @@ const close_up_height = 560.0
 const narrowest_close_up = 480.0
 const widest_close_up = 1300.0
 
-// Where the camera is heading.
+// Where the camera is heading. It goes by the deck's droop so far, and never by the slack as it's
+// set, so that Mend and Undo don't move it in a pause.
 pub fn framing(world: World, subject: Who?, window_size: WindowSize) -> Camera {
   who = subject else return whole_bridge.lowered_to(world.deck, 0, span - 1, window_size)
   x = world.body(who).x
   plank = plank_at(x)
-  close_up(x, world.deck.droop(plank), window_size)
-    .raised_to(world.deck.bare_y(plank) - yak_height, window_size)
+  close_up(x, world.deck.droop_so_far(plank), window_size)
+    .raised_to(world.deck.bare_y_so_far(plank) - yak_height, window_size)
     .lowered_to(world.deck, plank - dot_reach, plank + dot_reach, window_size)
 }
 
@@ -46,7 +47,10 @@ fn Camera.raised_to(self, top: F64, window_size: WindowSize) -> Camera {
 fn Camera.lowered_to(self, deck: Deck, first: Int, last: Int, window_size: WindowSize) -> Camera {
   half_height = window_size.least_picture_height() / 2.0 * @pixel(window_size)
   var y = @center.y
-  for plank in first..=last { y = max(y, deck.bare_y(plank) + dot_depth - half_height) }
+  for plank in first..=last {
+    y = max(y, deck.bare_y_so_far(plank) + dot_depth - half_height)
+  }
+
   Camera { center: Point(@center.x, y), width: @width }
 }
 

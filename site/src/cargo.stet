@@ -15,8 +15,9 @@ const seconds_between_hops = 0.5
 // This much shake makes a piece hop. It's more than any yak will walk on.
 const hard_shake = 12
 
-// One yak's account. `trips` is how often it has set out, and `has_crossed` is for the latest time.
-pub data Load {
+// What has become of one yak's pieces. `trips` is how often it has set out, and `has_crossed` is
+// for the latest time.
+pub data Account {
   carried: Int = full_load,
   trips: Int = 1,
   has_crossed: Bool = false,
@@ -27,31 +28,31 @@ pub data Load {
 
 // The pieces that lie on planks are kept by the crossing, where the yaks can see them.
 pub type Cargo {
-  loads: List<Load>,
+  accounts: List<Account>,
   pub readonly flights: List<Flight> = [],
   pub readonly falls: List<Fall> = [],
   pub readonly spills: Int = 0,
 }
-  claim @loads.size == Who.all.size
+  claim @accounts.size == Who.all.size
 
 // Each of the three pieces that a yak has set out with on each trip is in just one place.
 pub spec fn Cargo.accounts_for(self, pieces: Map<Int, Lying>) -> Bool {
   every who: Who {
-    load = @load(who)
+    account = @account(who)
     in_air = @flights.count(flight => flight.piece.owner == who)
     on_planks = pieces.values().count(lying => lying.piece.owner == who)
-    3 * load.trips == load.carried + in_air + on_planks + load.delivered + load.lost
+    3 * account.trips == account.carried + in_air + on_planks + account.delivered + account.lost
   }
 }
 
 // A yak has room for every piece that can still come back to it, so it never carries over three.
 pub spec fn Cargo.leaves_room_for(self, pieces: Map<Int, Lying>) -> Bool {
   every who: Who {
-    load = @load(who)
-    0 <= load.carried
-      and load.carried + @strays(pieces, who, load.trips) <= 3
-      and if load.has_crossed { load.carried == 0 }
-      and every trip: Int { trip <= load.trips or @strays(pieces, who, trip) == 0 }
+    account = @account(who)
+    0 <= account.carried
+      and account.carried + @strays(pieces, who, account.trips) <= 3
+      and if account.has_crossed { account.carried == 0 }
+      and every trip: Int { trip <= account.trips or @strays(pieces, who, trip) == 0 }
   }
 }
 
@@ -65,55 +66,55 @@ pub spec fn Cargo.agrees_with(self, pieces: Map<Int, Lying>) -> Bool {
   @accounts_for(pieces) and @leaves_room_for(pieces)
 }
 
-pub fn Cargo.new() -> Cargo { Cargo { loads: Who.all.map(_ => Load {}) } }
+pub fn Cargo.new() -> Cargo { Cargo { accounts: Who.all.map(_ => Account {}) } }
 
-pub fn Cargo.load(self, who: Who) -> Load { @loads[Int(who)] }
+pub fn Cargo.account(self, who: Who) -> Account { @accounts[Int(who)] }
 
-pub fn Cargo.delivered(self) -> Int { @loads.sum(load => load.delivered) }
+pub fn Cargo.delivered(self) -> Int { @accounts.sum(account => account.delivered) }
 
-pub fn Cargo.lost(self) -> Int { @loads.sum(load => load.lost) }
+pub fn Cargo.lost(self) -> Int { @accounts.sum(account => account.lost) }
 
 pub fn Cargo.unload(edit self, who: Who) {
-  spec before = old @load(who)
-  claim @load(who).carried == 0 and @load(who).delivered == before.delivered + before.carried
+  spec before = old @account(who)
+  claim @account(who).carried == 0 and @account(who).delivered == before.delivered + before.carried
 
-  edit load = @loads[Int(who)]
-  load.delivered += load.carried
-  load.carried = 0
-  load.has_crossed = true
+  edit account = @accounts[Int(who)]
+  account.delivered += account.carried
+  account.carried = 0
+  account.has_crossed = true
 }
 
 pub fn Cargo.reload(edit self, who: Who) {
-  proved require @load(who).has_crossed
+  proved require @account(who).has_crossed
 
-  claim @load(who).carried == 3
+  claim @account(who).carried == 3
 
-  edit load = @loads[Int(who)]
-  load.carried = full_load
-  load.trips += 1
-  load.has_crossed = false
+  edit account = @accounts[Int(who)]
+  account.carried = full_load
+  account.trips += 1
+  account.has_crossed = false
 }
 
 // Throws a piece toward a plank, unless the yak has none, or has only just spilled one.
 pub fn Cargo.spill(edit self, who: Who, from: Point, plank: Int, now: F64) {
-  spec before = old @load(who)
+  spec before = old @account(who)
   spec is_too_soon = before.spilled_at is some(last) and now - last < 2.0
   claim if before.carried == 0 or is_too_soon {
     identical(self, old self)
   } else {
-    @load(who).carried == before.carried - 1
+    @account(who).carried == before.carried - 1
       and @flights.size == old @flights.size + 1
       and @flights.last() is some(flight)
       and flight.piece.owner == who
       and flight.plank == plank
   }
 
-  edit load = @loads[Int(who)]
-  if load.carried == 0 { return }
-  if load.spilled_at is some(then) and now - then < seconds_between_spills { return }
-  load.carried -= 1
-  load.spilled_at = now
-  piece = Piece { serial: @spills, owner: who, trip: load.trips }
+  edit account = @accounts[Int(who)]
+  if account.carried == 0 { return }
+  if account.spilled_at is some(then) and now - then < seconds_between_spills { return }
+  account.carried -= 1
+  account.spilled_at = now
+  piece = Piece { serial: @spills, owner: who, trip: account.trips }
   @flights.push(Flight { piece, from, plank, thrown_at: now })
   @spills += 1
 }
@@ -125,16 +126,16 @@ pub fn Cargo.flight_of(self, piece: Piece) -> Int? {
 
 // Whether its yak is still on the trip that it was spilled on.
 pub fn Cargo.is_awaited(self, piece: Piece) -> Bool {
-  load = @load(piece.owner)
-  piece.trip == load.trips and not load.has_crossed
+  account = @account(piece.owner)
+  piece.trip == account.trips and not account.has_crossed
 }
 
 // The rescued piece, if there is one, goes to its own yak, unless that has crossed since. No other
 // account changes.
 spec fn credits_only(rescued: Piece?, earlier: Cargo, later: Cargo) -> Bool {
   every who: Who {
-    before = earlier.load(who)
-    after = later.load(who)
+    before = earlier.account(who)
+    after = later.account(who)
     if rescued is some(piece) and piece.owner == who {
       has_crossed_since = before.has_crossed or before.trips != piece.trip
       after.carried == before.carried + Int(not has_crossed_since)
@@ -173,9 +174,9 @@ pub fn Cargo.rescue_in_air(edit self, crossing: Crossing, index: Int) {
 
 fn Cargo.take_back(edit self, piece: Piece) {
   if @is_awaited(piece) {
-    @loads[Int(piece.owner)].carried += 1
+    @accounts[Int(piece.owner)].carried += 1
   } else {
-    @loads[Int(piece.owner)].delivered += 1
+    @accounts[Int(piece.owner)].delivered += 1
   }
 }
 
@@ -246,6 +247,6 @@ fn Cargo.tumble(edit self, edit crossing: Crossing, deck: Deck, shake: Shake, pl
 }
 
 fn Cargo.lose(edit self, piece: Piece, plank: Int, deck: Deck) {
-  @loads[Int(piece.owner)].lost += 1
+  @accounts[Int(piece.owner)].lost += 1
   @falls.push(Fall { piece, from: deck.point(plank), lost_at: deck.time })
 }

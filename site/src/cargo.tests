@@ -80,7 +80,7 @@ test "a yak spills once in two seconds, until it has nothing left" {
   var trial = Trial {}, carried = List<Int>()
   for _ in 0..12 {
     trial.throw(:momo, 30)
-    carried.push(trial.cargo.load(:momo).carried)
+    carried.push(trial.cargo.account(:momo).carried)
     trial.run(0.67)
   }
 
@@ -92,5 +92,5 @@ test "a piece that's rescued in the air never comes down, and the others still d
   for (who, plank) in [(Who.pema, 10), (:momo, 20), (:tashi, 30)] { trial.throw(who, plank) }
   trial.cargo.rescue_in_air(trial.crossing, 1)
   trial.run(1.0)
-  expect trial.planks() == [10, 30] and trial.cargo.load(:momo).carried == 3
+  expect trial.planks() == [10, 30] and trial.cargo.account(:momo).carried == 3
 }

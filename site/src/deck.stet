@@ -42,8 +42,8 @@ pub type Percent = Int where 0 <= it <= 100
 pub data Grip { plank: Int, y: F64 }
 
 // `tremor` is the recent peak of the speed, so that a plank isn't thought still at the top of a
-// swing.
-type Bead { y: F64, speed: F64 = 0.0, tremor: F64 = 0.0, load: F64 = 0.0 }
+// swing. `weight` is what has been put on it for the next `advance`.
+type Bead { y: F64, speed: F64 = 0.0, tremor: F64 = 0.0, weight: F64 = 0.0 }
 
 pub type Deck {
   beads: List<Bead>,
@@ -99,8 +99,10 @@ pub fn Deck.slack(self, cable: Cable) -> Percent { @slacks[Int(cable)] }
 
 pub fn Deck.slacken(edit self, cable: Cable, slack: Percent) { @slacks[Int(cable)] = slack }
 
-// How loosely a plank hangs, from 0 to 1. It's most in the middle of a slack cable's half.
-pub fn Deck.looseness(self, plank: Int) -> F64 {
+// How loosely a plank hangs, from 0 to 1. It's most in the middle of a slack cable's half. This
+// follows the sliders at once, even in a pause, so the camera mustn't go by it (the README's rule
+// 10).
+pub fn Deck.looseness_as_set(self, plank: Int) -> F64 {
   looseness_from(F64(@slack(:left)), F64(@slack(:right)), plank)
 }
 
@@ -112,15 +114,15 @@ fn looseness_from(left_slack: F64, right_slack: F64, plank: Int) -> F64 {
 }
 
 // How far the slack has let a plank down from its taut height by now. A change of slack takes time
-// to show here, as it does in the planks. The boardwalks don't hang.
-pub fn Deck.droop(self, plank: Int) -> F64 {
+// to show here, as it does in the planks, so the camera can go by it. The boardwalks don't hang.
+pub fn Deck.droop_so_far(self, plank: Int) -> F64 {
   if not (0 <= plank < span) { return 0.0 }
   slack_sag * looseness_from(@slacks_so_far[0], @slacks_so_far[1], plank)
 }
 
 // Where a plank would hang by now, with no weight, wind or waves.
-pub fn Deck.bare_y(self, plank: Int) -> F64 {
-  if 0 <= plank < span { taut_y(plank) + @droop(plank) } else { 0.0 }
+pub fn Deck.bare_y_so_far(self, plank: Int) -> F64 {
+  if 0 <= plank < span { taut_y(plank) + @droop_so_far(plank) } else { 0.0 }
 }
 
 // A plank is unsteady if it's been moving, or if it's steeply tilted.
@@ -135,7 +137,7 @@ pub fn Deck.shake(self) -> Shake {
 }
 
 pub fn Deck.hold(edit self, plank: Int, y: F64) {
-  rest = taut_y(plank) + slack_sag * @looseness(plank)
+  rest = taut_y(plank) + slack_sag * @looseness_as_set(plank)
 
   // Next to an anchor there's less rope to give.
   give = min(longest_pull, 12.0 * F64(min(plank + 1, span - plank)))
@@ -158,7 +160,7 @@ pub fn Deck.press(edit self, x: F64, weight: F64) {
   nearest = plank_at(x)
   for plank in max(nearest - 2, 0)..min(nearest + 3, span) {
     distance = (plank_x(plank) - x).abs() / plank_width
-    @beads[plank].load += weight * max(2.0 - distance, 0.0) / 4.0
+    @beads[plank].weight += weight * max(2.0 - distance, 0.0) / 4.0
   }
 }
 
@@ -173,10 +175,10 @@ pub fn Deck.advance(edit self, seconds: F64) {
     List.filled_by(span, plank => @rope_force(plank) + @cable_force(plank) + @hand_force(plank))
   for plank, force in forces {
     edit bead = @beads[plank]
-    bead.speed += (force + bead.load - drag * bead.speed) * seconds
+    bead.speed += (force + bead.weight - drag * bead.speed) * seconds
     bead.y += bead.speed * seconds
     bead.tremor = max(bead.speed.abs(), approach(bead.tremor, 0.0, 1.0, seconds))
-    bead.load = 0.0
+    bead.weight = 0.0
   }
 }
 
@@ -192,7 +194,7 @@ fn Deck.rope_force(self, plank: Int) -> F64 {
 
 // A slack cable lets its planks hang lower, and lets the wind up the gorge roll them.
 fn Deck.cable_force(self, plank: Int) -> F64 {
-  looseness = @looseness(plank)
+  looseness = @looseness_as_set(plank)
   gust = 0.72 + 0.28 * (@time * 0.4).sin()
   wind = wind_force * gust * (@time * 2.6 + F64(plank) * 0.13).sin()
   hanger_stiffness * (slack_sag * looseness - @dip(plank)) + wind * looseness

@@ -15,7 +15,7 @@ const far_edge = Point(0.0, -7.0)
 fn cable_above(deck: Deck, plank: Int) -> Point {
   from_middle = F64(2 * plank + 1 - span) / F64(span + 1)
   height = mix(lowest_cable, tower_height, from_middle * from_middle)
-  deck.point(plank).minus(Point(0.0, height * (1.0 - 0.4 * deck.looseness(plank))))
+  deck.point(plank).minus(Point(0.0, height * (1.0 - 0.4 * deck.looseness_as_set(plank))))
 }
 
 pub fn cable_path(deck: Deck, cable: Cable) -> Text {
@@ -33,7 +33,7 @@ pub fn hangers(deck: Deck) -> Text {
   for plank in 1..span by 2 {
     top = cable_above(deck, plank)
     bottom = deck.point(plank).plus(far_edge)
-    bow = 22.0 * deck.looseness(plank) * (deck.time * 2.6 + F64(plank) * 0.4).sin()
+    bow = 22.0 * deck.looseness_as_set(plank) * (deck.time * 2.6 + F64(plank) * 0.4).sin()
     path += "M{top.svg()}Q{top.toward(bottom, 0.5).plus(Point(bow, 0.0)).svg()} {bottom.svg()}"
   }
 

@@ -15,7 +15,7 @@ pub view Roster() {
       <Card
         yak={yak}
         stance={play.world.stance(yak.who)}
-        carried={play.world.cargo.load(yak.who).carried}
+        carried={play.world.cargo.account(yak.who).carried}
       />
     }
   </section>

@@ -22,7 +22,7 @@ test "left alone for three minutes, the caravan delivers three pieces for each s
     expect world.cargo.spills == 0 and world.cargo.lost() == 0
     for who in Who.all {
       has_crossed = Leg.all.all(leg => world.stance(who).foothold(leg) >= 64)
-      expect world.cargo.load(who).carried == if has_crossed { 0 } else { 3 }
+      expect world.cargo.account(who).carried == if has_crossed { 0 } else { 3 }
     }
   }
 
@@ -40,7 +40,7 @@ test "one bounce under a yak that's walking mid-bridge throws one piece, at any 
     expect world.yak(who).mood == :walking
     bounce_under(edit world, who)
     world.advance(2.5)
-    expect world.cargo.load(who).carried == 2
+    expect world.cargo.account(who).carried == 2
     expect world.crossing.pieces.count((_, lying) => lying.piece.owner == who) == 1
   }
 }
@@ -73,12 +73,12 @@ test "however it's bounced, Norbu spills near his hooves, two seconds apart, and
   walk_to(edit world, :norbu, 32)
   for frame in 0..900 {
     if frame % frames_between_bounces == 0 { bounce_under(edit world, :norbu) }
-    carried = world.cargo.load(:norbu).carried
+    carried = world.cargo.account(:norbu).carried
     tick(edit world)
     is_kneeling = world.yak(:norbu).mood == :kneeling
     if is_kneeling and carried > 0 and world.body(:norbu).swings_hard() { held_on_kneeling = true }
-    if world.cargo.load(:norbu).carried == carried { continue }
-    expect world.cargo.load(:norbu).carried == carried - 1 and not is_kneeling
+    if world.cargo.account(:norbu).carried == carried { continue }
+    expect world.cargo.account(:norbu).carried == carried - 1 and not is_kneeling
     expect spill_frames.all(earlier => frame - earlier >= 120)
     flight =
       world.cargo.flights.last_where(one => one.piece.owner == :norbu) else panic("it's in the air")

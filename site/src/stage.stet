@@ -41,7 +41,7 @@ pub view Stage() {
         who={yak.who}
         mood={yak.mood}
         pose={play.world.pose(yak.who)}
-        carried={play.world.cargo.load(yak.who).carried}
+        carried={play.world.cargo.account(yak.who).carried}
       />
     }
     <Spillage world={play.world} homecomings={play.homecomings} pixel={play.pixel}/>

@@ -30,14 +30,14 @@ pub type World {
   bodies: List<Body>,
   laps: Int = 0,
   // What the last Mend took away, until that's undone.
-  mended: Course? = none,
+  course_for_undo: Course? = none,
 }
   claim @yaks.size == Who.all.size and @crossing.yaks.size == Who.all.size
   claim every i, yak in @yaks { Int(yak.who) == i and yak.agrees_with(@crossing.yaks[i]) }
   claim @cargo.agrees_with(@crossing.pieces)
 
 pub proof fn no_yak_carries_more_than_three(world: World, who: Who) {
-  claim 0 <= world.cargo.load(who).carried <= 3
+  claim 0 <= world.cargo.account(who).carried <= 3
 }
 
 // The caravan starts on the near bank, with its leader about to step onto the bridge.
@@ -79,23 +79,27 @@ pub fn World.needs_mending(self) -> Bool { @has_course() or not @crossing.pieces
 
 pub fn World.mend(edit self) {
   claim every plank: Int { @crossing.has_footing(plank) }
-  claim every who: Who { @cargo.load(who).lost == old @cargo.load(who).lost }
+  claim every who: Who { @cargo.account(who).lost == old @cargo.account(who).lost }
 
   // Undo gets just the gaps and the slack that this took away. If there were none, it's left alone.
   spec left = old @deck.slack(:left)
   spec right = old @deck.slack(:right)
   spec had_gap = any plank: Int { not old @crossing.has_plank(plank) }
   claim if had_gap or left > 0 or right > 0 {
-    @mended is some(course)
+    @course_for_undo is some(course)
       and course.left == left
       and course.right == right
       and every plank: Int { course.gaps.has(plank) != old @crossing.has_plank(plank) }
   } else {
-    identical(@mended, old @mended)
+    identical(@course_for_undo, old @course_for_undo)
   }
 
   if @has_course() {
-    @mended = Course { gaps: @crossing.gaps, left: @deck.slack(:left), right: @deck.slack(:right) }
+    @course_for_undo = Course {
+      gaps: @crossing.gaps,
+      left: @deck.slack(:left),
+      right: @deck.slack(:right),
+    }
   }
 
   @crossing.mend()
@@ -103,13 +107,13 @@ pub fn World.mend(edit self) {
   for cable in Cable.all { @deck.slacken(cable, 0) }
 }
 
-pub fn World.can_undo(self) -> Bool { @mended is not none }
+pub fn World.can_undo(self) -> Bool { @course_for_undo is not none }
 
 // Lays the last Mend's course out again. It returns how many of its planks had to stay in, for the
 // hoof or the piece that's on them.
 pub fn World.undo_mend(edit self) -> Int {
   claim not @can_undo()
-  claim match old @mended {
+  claim match old @course_for_undo {
     none => identical(self, old self)
     some(course) => {
       @deck.slack(:left) == course.left
@@ -127,7 +131,7 @@ pub fn World.undo_mend(edit self) -> Int {
     @crossing.has_plank(plank) == old @crossing.has_plank(plank)
       or (old @crossing.has_plank(plank)
         and not is_occupied(old @crossing, plank)
-        and old @mended is some(course)
+        and old @course_for_undo is some(course)
         and course.gaps.has(plank))
   }
 
@@ -135,7 +139,7 @@ pub fn World.undo_mend(edit self) -> Int {
   claim identical(@cargo, old @cargo) and @crossings() == old @crossings()
   claim identical(@crossing.pieces, old @crossing.pieces) and @crossing.yaks == old @crossing.yaks
 
-  course = @mended.take() else return 0
+  course = @course_for_undo.take() else return 0
   @deck.slacken(:left, course.left)
   @deck.slacken(:right, course.right)
   var left_in = 0
@@ -158,7 +162,7 @@ fn World.tick(edit self, seconds: F64) {
   claim @shake == @deck.shake()
 
   // However long ago the last Mend was, it can still be undone.
-  claim identical(@mended, old @mended)
+  claim identical(@course_for_undo, old @course_for_undo)
 
   // No plank comes or goes by itself, and no yak is whisked away before it has crossed.
   claim every plank: Int { @crossing.has_plank(plank) == old @crossing.has_plank(plank) }
@@ -176,13 +180,13 @@ fn World.tick(edit self, seconds: F64) {
 
   @deck.advance(seconds)
   @shake = @deck.shake()
-  for who in Who.all { @swing_load(who) }
+  for who in Who.all { @spill_if_swinging_hard(who) }
   @cargo.advance(edit @crossing, @deck, @shake)
 }
 
 // A piece goes the way that the load is swinging. Each falls shorter than the last, so they
 // scatter.
-fn World.swing_load(edit self, who: Who) {
+fn World.spill_if_swinging_hard(edit self, who: Who) {
   claim before Cargo.spill(_, spiller, _, plank, _) {
     spiller == who
       and (old self).yak(who).mood != :kneeling
@@ -190,7 +194,7 @@ fn World.swing_load(edit self, who: Who) {
   }
 
   if not @body(who).swings_hard() or @yak(who).mood == :kneeling { return }
-  (stance, distance) = (@stance(who), @cargo.load(who).carried)
+  (stance, distance) = (@stance(who), @cargo.account(who).carried)
   plank = if @body(who).sway() > 0.0 { stance.back() - distance } else { stance.front() + distance }
   @cargo.spill(who, @pose(who).saddle(), plank, @deck.time)
 }
@@ -204,9 +208,9 @@ fn World.leader_of(self, who: Who) -> Leader? {
 // A yak that has crossed is unloaded, and comes round again once it's out of the picture.
 fn World.finish_trip(edit self, who: Who) {
   spec has_landed = every leg: Leg { (old self).stance(who).foothold(leg) >= 64 }
-  spec before = (old self).cargo.load(who)
+  spec before = (old self).cargo.account(who)
   claim if has_landed {
-    @cargo.load(who).delivered == before.delivered + before.carried
+    @cargo.account(who).delivered == before.delivered + before.carried
   } else {
     identical(self, old self)
   }

@@ -18,4 +18,4 @@ pub fn throw(edit world: World, who: Who, plank: Int) {
   world.cargo.spill(who, world.pose(who).saddle(), plank, world.deck.time)
 }
 
-pub fn carried(world: World) -> List<Int> { Who.all.map(who => world.cargo.load(who).carried) }
+pub fn carried(world: World) -> List<Int> { Who.all.map(who => world.cargo.account(who).carried) }
